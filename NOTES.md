@@ -1,0 +1,19 @@
+# Notes
+
+## Open questions about the spec
+SPEC.md gives no file format, so README.md defines one. It also leaves these cases open. Each has the answer that the package uses today.
+
+- **Has a deadline "passed" if the trace ends on that very tick?** Yes. A trace is taken to hold the whole of its last tick, so a timeout that's due then and hasn't fired is reported.
+- **Is a cancel on the deadline's own tick "before" it?** Not once T ticks have elapsed, so the timeout still has to fire. But a cancel on a line above the Nth completion is in time, even on the same tick.
+- **May a firing be recorded above the Nth completion, on the same tick?** Yes. The spec makes the firing point a tick, so only ticks are compared.
+- **What does N = 0 mean?** There's no 0th completion, so only T counts, as in io_uring.
+- **May a trace use a timeout's name again?** No, the trace is rejected at that line. Otherwise a second firing of the old timeout could pass for the first firing of the new one.
+
+## Rules that must always hold
+1. A timeout is due on the earlier of two ticks: that of the Nth completion after its arming, and its arming tick plus T. If it fires on any other tick, I'm told, with the file and the line.
+2. A timeout that fires twice is always reported.
+3. A timeout that never fires, although its deadline passed within the trace, is always reported.
+4. A timeout that was canceled before its deadline is never expected to fire, and one that behaved is never reported.
+5. A trace whose ticks go backwards is rejected at that line, and is never reordered.
+6. No trace is passed over in silence, and a bad one doesn't hide what's wrong in the others.
+7. My traces are only read, and nothing outside their folder is.
