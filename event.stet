@@ -1,0 +1,37 @@
+// The events of a trace, and how each is written on a line.
+
+// Asks to fire after this many completions or this many ticks, whichever comes first. If
+// `completions` is 0, only the ticks count.
+pub data Request { name: Str, completions: u64, ticks: u64 }
+
+pub type Action = tick | submit | complete | arm(Request) | cancel(Str) | fire(Str)
+
+pub data Event { line: Int, tick: u64, action: Action }
+
+// Whether a line is blank or a comment, and so holds no event.
+pub fn is_ignored(text: Str) -> Bool { text.is_blank() or text.trim_start().starts_with("#") }
+
+// Reads a line such as "12 fire flush". Returns none if it isn't a well-formed event.
+pub fn parse_event(line: Int, text: Str) -> Event? {
+  words = text.words().list()
+  tick = try (try words.first()).to_u64()
+  Event { line, tick, action: try parse_action(words[1..]) }
+}
+
+fn parse_action(words: [Str]) -> Action? {
+  match words {
+    ["tick"] => :tick
+    ["submit", _] => :submit
+    ["complete", _] => :complete
+    ["cancel", name] => :cancel(name)
+    ["fire", name] => :fire(name)
+    ["timeout", name, completions, ticks] => :arm(Request {
+      name,
+      completions: try parse_labeled(completions, "completions="),
+      ticks: try parse_labeled(ticks, "ticks="),
+    })
+    else => none
+  }
+}
+
+fn parse_labeled(word: Str, label: Str) -> u64? { (try word.strip_prefix(label)).to_u64() }
