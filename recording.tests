@@ -1,0 +1,39 @@
+fn event_lines(text: Str) -> List<Int> { parse(text).events.map(each_event => each_event.line) }
+
+test "blank lines and comments hold no events, but are counted" {
+  expect event_lines("# run 7\n\n0 submit a\n  \n1 complete a\n") == [3, 5]
+  expect event_lines("").is_empty()
+}
+
+test "a byte order mark, CR LF and an unfinished last line are accepted" {
+  expect event_lines("\u{feff}0 tick\r\n1 tick\r\n2 tick") == [1, 2, 3]
+}
+
+test "ticks may repeat or jump" {
+  expect event_lines("5 tick\n5 tick\n900 tick\n") == [1, 2, 3]
+}
+
+test "ticks that go backwards are rejected at that line, whatever its event" {
+  action =
+    each("tick", "submit a", "complete a", "cancel a", "fire a", "timeout a completions=1 ticks=1")
+
+  expect parse("0 tick\n5 tick\n# a note\n4 {action}\n6 tick\n") fails BadLine {
+    line: 4,
+    flaw: :ticks_go_backwards(5, 4),
+  }
+}
+
+test "a name can't be armed twice, even after its timeout has fired" {
+  text = """
+    0 timeout a completions=0 ticks=1
+    1 fire a
+    1 timeout a completions=0 ticks=1
+    """
+
+  expect parse(text) fails BadLine { line: 3, flaw: :name_reused("a") }
+}
+
+test "the first bad line is the one that's reported" {
+  expect parse("5 tick\n4 tick\nnonsense\n") fails BadLine { line: 2, .. }
+  expect parse("5 tick\nnonsense\n4 tick\n") fails BadLine { line: 2, flaw: :malformed }
+}
