@@ -8,6 +8,15 @@ pub type Action = tick | submit | complete | arm(Request) | cancel(Str) | fire(S
 
 pub data Event { line: Int, tick: u64, action: Action }
 
+// The timeout that the event is about, if any.
+pub fn Event.timeout_name(self) -> Str? {
+  match @action {
+    :tick | :submit | :complete => none
+    :arm(request) => request.name
+    :cancel(name) | :fire(name) => name
+  }
+}
+
 // Whether a line is blank or a comment, and so holds no event.
 pub fn is_ignored(text: Str) -> Bool { text.is_blank() or text.trim_start().starts_with("#") }
 

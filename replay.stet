@@ -1,0 +1,79 @@
+// Replays one trace, and finds the lines on which a timeout misbehaved.
+//
+// The first pass notes what happened to each timeout, and the second judges each event. They're
+// separate because a timeout that fires early may be due at a completion that's yet to come.
+import ./event { Event }
+import ./recording { Recording }
+
+// What a timeout did wrong. `due` is the tick on which it should have fired. That's an arming tick
+// plus T at most, which may not fit in 64 bits.
+pub type Fault = fired_early(due: i128) | fired_late(due: i128) | never_armed
+
+// A fault, with the line and the tick of the event that shows it.
+pub data Violation { line: Int, tick: u64, timeout: Text, fault: Fault }
+
+data Timeout {
+  armed_at: Size,  // a position among the events
+  expiry: i128,    // the arming tick plus T
+  completions_wanted: u64,
+  completions_before: Size,  // how many had arrived when it was armed
+}
+
+// What the first pass learns.
+data History { completion_ticks: List<u64> = [], timeouts: Map<Text, Timeout> = Map() }
+
+// Returns the trace's violations in the order of their lines.
+pub fn find_violations(trace: Recording) -> List<Violation> {
+  var history = History {}
+  for at, next in trace.events { history.note(at, next) }
+
+  var violations = List<Violation>()
+  for at, next in trace.events {
+    name = next.timeout_name() else continue
+    fault = history.fault_at(trace.events, at) else continue
+    violations.push(Violation { line: next.line, tick: next.tick, timeout: name, fault })
+  }
+
+  violations
+}
+
+fn History.note(edit self, at: Size, next: Event) {
+  match next.action {
+    :tick | :submit | :cancel(_) | :fire(_) => {}
+    :complete => @completion_ticks.push(next.tick)
+    :arm(request) => @timeouts[request.name] = Timeout {
+      armed_at: at,
+      expiry: i128(next.tick) + i128(request.ticks),
+      completions_wanted: request.completions,
+      completions_before: @completion_ticks.size,
+    }
+  }
+}
+
+fn History.fault_at(self, events: [Event], at: Size) -> Fault? {
+  match events[at].action {
+    :tick | :submit | :complete | :cancel(_) | :arm(_) => none
+    :fire(name) => @firing_fault(events, at, name)
+  }
+}
+
+fn History.firing_fault(self, events: [Event], at: Size, name: Str) -> Fault? {
+  timeout = @timeouts.get(name) else return :never_armed
+  if at < timeout.armed_at { return :never_armed }
+
+  due = timeout.due(@completion_ticks)
+  tick = i128(events[at].tick)
+  if tick < due { :fired_early(due) } else if tick > due { :fired_late(due) } else { none }
+}
+
+// The tick on which it should fire, given the ticks of all the trace's completions.
+fn Timeout.due(self, completion_ticks: [u64]) -> i128 {
+  if not @has_enough(completion_ticks.size) { return @expiry }
+  nth = completion_ticks[@completions_before + Int(@completions_wanted) - 1]
+  min(i128(nth), @expiry)
+}
+
+// Whether its Nth completion is among the trace's first `arrived` completions.
+fn Timeout.has_enough(self, arrived: Size) -> Bool {
+  0 < @completions_wanted <= arrived - @completions_before
+}

@@ -1,0 +1,58 @@
+// Replays these lines, and returns the line and the fault of each violation.
+fn faults(lines: [Str]) -> List<(Int, Fault)> {
+  find_violations(recording.parse(lines.join("\n"))).map(found => (found.line, found.fault))
+}
+
+const arm = "10 timeout a completions=2 ticks=5"
+
+test "a violation has the line, the tick and the name of its firing" {
+  expect find_violations(recording.parse("# run 7\n{arm}\n16 fire a"))
+    == [Violation { line: 3, tick: 16, timeout: "a", fault: :fired_late(15) }]
+}
+
+test "with too few completions, a timeout is due after T ticks" {
+  expect faults([arm, "11 complete x", "14 fire a"]) == [(3, :fired_early(15))]
+  expect faults([arm, "11 complete x", "15 fire a"]).is_empty()
+  expect faults([arm, "11 complete x", "16 fire a"]) == [(3, :fired_late(15))]
+}
+
+test "a timeout is due at its Nth completion, if that comes first" {
+  expect faults([arm, "11 complete x", "12 fire a", "13 complete y"]) == [(3, :fired_early(13))]
+  expect faults([arm, "11 complete x", "13 complete y", "13 fire a"]).is_empty()
+  expect faults([arm, "11 complete x", "13 complete y", "15 fire a"]) == [(4, :fired_late(13))]
+}
+
+test "an Nth completion at or after T ticks doesn't move the deadline" {
+  expect faults([arm, "11 complete x", "15 complete y", "15 fire a"]).is_empty()
+  expect faults([arm, "11 complete x", "17 complete y", "17 fire a"]) == [(4, :fired_late(15))]
+}
+
+test "on the arming tick, only the completions below the arming count" {
+  expect faults(["10 complete x", arm, "10 complete y", "15 fire a"]).is_empty()
+  expect faults([arm, "10 complete x", "10 complete y", "15 fire a"]) == [(4, :fired_late(10))]
+}
+
+test "a firing may be recorded above the Nth completion, on the same tick" {
+  expect faults([arm, "11 complete x", "13 fire a", "13 complete y"]).is_empty()
+}
+
+test "submissions and other timeouts' firings aren't completions" {
+  other = "10 timeout b completions=0 ticks=2"
+  expect faults([arm, other, "11 submit x", "11 complete x", "12 fire b", "15 fire a"]).is_empty()
+}
+
+test "with N = 0 only the ticks count, and with T = 0 it's due at once" {
+  expect faults(["0 timeout a completions=0 ticks=5", "1 complete x", "5 fire a"]).is_empty()
+  expect faults(["3 timeout a completions=1 ticks=0", "4 fire a"]) == [(2, :fired_late(3))]
+}
+
+test "the largest numbers don't wrap around" {
+  most = "18446744073709551615"
+  expect faults(["{most} timeout a completions={most} ticks={most}", "{most} fire a"])
+    == [(2, :fired_early(36893488147419103230))]
+}
+
+test "a firing of a timeout that hasn't been armed is reported" {
+  expect faults(["0 fire a"]) == [(1, :never_armed)]
+  expect faults(["10 fire a", arm, "15 fire a"]) == [(1, :never_armed)]
+}
