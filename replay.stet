@@ -7,7 +7,12 @@ import ./recording { Recording }
 
 // What a timeout did wrong. `due` is the tick on which it should have fired. That's an arming tick
 // plus T at most, which may not fit in 64 bits.
-pub type Fault = fired_early(due: i128) | fired_late(due: i128) | never_armed
+pub type Fault =
+  | fired_early(due: i128)
+  | fired_late(due: i128)
+  | never_fired(due: i128)
+  | fired_again(first_line: Int)
+  | never_armed
 
 // A fault, with the line and the tick of the event that shows it.
 pub data Violation { line: Int, tick: u64, timeout: Text, fault: Fault }
@@ -17,6 +22,7 @@ data Timeout {
   expiry: i128,    // the arming tick plus T
   completions_wanted: u64,
   completions_before: Size,  // how many had arrived when it was armed
+  fired_at: Size? = none,    // the position of its first firing
 }
 
 // What the first pass learns.
@@ -39,7 +45,7 @@ pub fn find_violations(trace: Recording) -> List<Violation> {
 
 fn History.note(edit self, at: Size, next: Event) {
   match next.action {
-    :tick | :submit | :cancel(_) | :fire(_) => {}
+    :tick | :submit | :cancel(_) => {}
     :complete => @completion_ticks.push(next.tick)
     :arm(request) => @timeouts[request.name] = Timeout {
       armed_at: at,
@@ -47,19 +53,33 @@ fn History.note(edit self, at: Size, next: Event) {
       completions_wanted: request.completions,
       completions_before: @completion_ticks.size,
     }
+    :fire(name) => if edit @timeouts.get(name) is some(timeout) and timeout.fired_at is none {
+      timeout.fired_at = at
+    }
   }
 }
 
 fn History.fault_at(self, events: [Event], at: Size) -> Fault? {
   match events[at].action {
-    :tick | :submit | :complete | :cancel(_) | :arm(_) => none
+    :tick | :submit | :complete | :cancel(_) => none
+    :arm(request) => @arming_fault(events, request.name)
     :fire(name) => @firing_fault(events, at, name)
   }
+}
+
+// A timeout that never fires has no line of its own to blame, so it's reported where it was armed.
+fn History.arming_fault(self, events: [Event], name: Str) -> Fault? {
+  timeout = @timeouts[name]
+  if timeout.fired_at is not none { return none }
+
+  due = timeout.due(@completion_ticks)
+  if due <= events[events.size - 1].tick { :never_fired(due) } else { none }
 }
 
 fn History.firing_fault(self, events: [Event], at: Size, name: Str) -> Fault? {
   timeout = @timeouts.get(name) else return :never_armed
   if at < timeout.armed_at { return :never_armed }
+  if timeout.fired_at is some(first) and first < at { return :fired_again(events[first].line) }
 
   due = timeout.due(@completion_ticks)
   tick = i128(events[at].tick)

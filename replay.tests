@@ -56,3 +56,28 @@ test "a firing of a timeout that hasn't been armed is reported" {
   expect faults(["0 fire a"]) == [(1, :never_armed)]
   expect faults(["10 fire a", arm, "15 fire a"]) == [(1, :never_armed)]
 }
+
+test "every firing after the first is reported, even on the right tick" {
+  expect faults([arm, "15 fire a", "15 fire a", "90 fire a"])
+    == [(3, :fired_again(2)), (4, :fired_again(2))]
+}
+
+test "an early firing isn't made good by a second one on time" {
+  expect faults([arm, "12 fire a", "15 fire a"]) == [(2, :fired_early(15)), (3, :fired_again(2))]
+}
+
+test "a timeout that never fires is reported once the trace reaches its deadline" {
+  expect faults([arm, "14 tick"]).is_empty()
+  expect faults([arm, "15 tick"]) == [(1, :never_fired(15))]
+  expect faults([arm, "90 submit x"]) == [(1, :never_fired(15))]
+  expect faults([arm, "11 complete x", "12 complete y"]) == [(1, :never_fired(12))]
+}
+
+test "a firing above the arming doesn't count as that timeout's" {
+  expect faults(["10 fire a", arm, "15 tick"]) == [(1, :never_armed), (2, :never_fired(15))]
+}
+
+test "violations are in the order of their lines" {
+  expect faults([arm, "10 timeout b completions=0 ticks=1", "12 fire b", "20 tick"])
+    == [(1, :never_fired(15)), (3, :fired_late(11))]
+}
