@@ -12,6 +12,7 @@ pub type Fault =
   | fired_late(due: i128)
   | never_fired(due: i128)
   | fired_again(first_line: Int)
+  | fired_after_cancel(cancel_line: Int)
   | never_armed
 
 // A fault, with the line and the tick of the event that shows it.
@@ -21,8 +22,9 @@ data Timeout {
   armed_at: Size,  // a position among the events
   expiry: i128,    // the arming tick plus T
   completions_wanted: u64,
-  completions_before: Size,  // how many had arrived when it was armed
-  fired_at: Size? = none,    // the position of its first firing
+  completions_before: Size,   // how many had arrived when it was armed
+  fired_at: Size? = none,     // the position of its first firing
+  canceled_at: Size? = none,  // the position of the first cancel that came before its deadline
 }
 
 // What the first pass learns.
@@ -45,7 +47,7 @@ pub fn find_violations(trace: Recording) -> List<Violation> {
 
 fn History.note(edit self, at: Size, next: Event) {
   match next.action {
-    :tick | :submit | :cancel(_) => {}
+    :tick | :submit => {}
     :complete => @completion_ticks.push(next.tick)
     :arm(request) => @timeouts[request.name] = Timeout {
       armed_at: at,
@@ -55,6 +57,10 @@ fn History.note(edit self, at: Size, next: Event) {
     }
     :fire(name) => if edit @timeouts.get(name) is some(timeout) and timeout.fired_at is none {
       timeout.fired_at = at
+    }
+    :cancel(name) => if edit @timeouts.get(name) is some(timeout) and timeout.canceled_at is none {
+      is_in_time = next.tick < timeout.expiry and not timeout.has_enough(@completion_ticks.size)
+      if is_in_time { timeout.canceled_at = at }
     }
   }
 }
@@ -70,7 +76,7 @@ fn History.fault_at(self, events: [Event], at: Size) -> Fault? {
 // A timeout that never fires has no line of its own to blame, so it's reported where it was armed.
 fn History.arming_fault(self, events: [Event], name: Str) -> Fault? {
   timeout = @timeouts[name]
-  if timeout.fired_at is not none { return none }
+  if timeout.fired_at is not none or timeout.canceled_at is not none { return none }
 
   due = timeout.due(@completion_ticks)
   if due <= events[events.size - 1].tick { :never_fired(due) } else { none }
@@ -80,6 +86,9 @@ fn History.firing_fault(self, events: [Event], at: Size, name: Str) -> Fault? {
   timeout = @timeouts.get(name) else return :never_armed
   if at < timeout.armed_at { return :never_armed }
   if timeout.fired_at is some(first) and first < at { return :fired_again(events[first].line) }
+  if timeout.canceled_at is some(cancel) and cancel < at {
+    return :fired_after_cancel(events[cancel].line)
+  }
 
   due = timeout.due(@completion_ticks)
   tick = i128(events[at].tick)

@@ -81,3 +81,32 @@ test "violations are in the order of their lines" {
   expect faults([arm, "10 timeout b completions=0 ticks=1", "12 fire b", "20 tick"])
     == [(1, :never_fired(15)), (3, :fired_late(11))]
 }
+
+test "a timeout that's canceled before its deadline isn't expected to fire" {
+  expect faults([arm, "14 cancel a", "90 tick"]).is_empty()
+  expect faults([arm, "11 cancel a", "12 complete x", "12 complete y"]).is_empty()
+}
+
+test "a cancel once T ticks have elapsed is too late" {
+  expect faults([arm, "15 cancel a"]) == [(1, :never_fired(15))]
+  expect faults([arm, "15 cancel a", "15 fire a"]).is_empty()
+  expect faults([arm, "16 cancel a", "17 fire a"]) == [(3, :fired_late(15))]
+}
+
+test "on the tick of the Nth completion, a cancel is in time only above it" {
+  expect faults([arm, "11 complete x", "12 cancel a", "12 complete y"]).is_empty()
+  expect faults([arm, "11 complete x", "12 complete y", "12 cancel a"]) == [(1, :never_fired(12))]
+}
+
+test "a firing after a cancel that was in time is reported" {
+  expect faults([arm, "11 cancel a", "12 cancel a", "15 fire a", "15 fire a"])
+    == [(4, :fired_after_cancel(2)), (5, :fired_again(4))]
+}
+
+test "a cancel doesn't excuse a firing above it" {
+  expect faults([arm, "11 fire a", "12 cancel a"]) == [(2, :fired_early(15))]
+}
+
+test "a cancel of a timeout that hasn't been armed does nothing" {
+  expect faults(["10 cancel a", arm, "11 cancel b", "15 tick"]) == [(2, :never_fired(15))]
+}
