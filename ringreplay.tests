@@ -1,0 +1,88 @@
+import file_details
+import system { FakeDisk }
+import tasks
+
+with Fs, Disk, FileInfo, FileControl = FakeDisk.new()
+
+const good = """
+  # It has every kind of event.
+  0 timeout flush completions=1 ticks=10
+  0 timeout idle completions=0 ticks=5
+  1 submit read-1
+  2 cancel idle
+  3 complete read-1
+  3 fire flush
+  20 tick
+  """
+
+const late = "0 timeout a completions=0 ticks=5\n6 fire a\n"
+
+fn late_in(file: Str) -> Finding {
+  violation = Violation { line: 2, tick: 6, timeout: "a", fault: :fired_late(5) }
+  Finding { file, problem: :violation(violation) }
+}
+
+fn unreadable(file: Str, reason: system.FsError) -> Finding {
+  Finding { file, problem: :unreadable(io.Error { path: file, reason }) }
+}
+
+fn put(file: Str, contents: [u8]) { Fs.files[file] = copy contents }
+
+fn check() -> Report { check_folder(grants.fake_folder().readable) }
+
+test "a folder of good traces has no findings" {
+  put("a.trace", good)
+  put("empty.trace", "")
+  expect check() == Report { trace_count: 2, findings: [] }
+}
+
+test "every file is replayed by itself, whatever its name or depth, in the order of the names" {
+  for file in ["z", "nightly/deep/b.trace", "a.log", ".hidden"] { put(file, late) }
+  expect check().findings
+    == [late_in(".hidden"), late_in("a.log"), late_in("nightly/deep/b.trace"), late_in("z")]
+}
+
+test "a rejected trace has just its rejection, and doesn't hide the others" {
+  put("a", "{late}4 tick\n")
+  put("b", late)
+  bad_line = BadLine { line: 3, flaw: :ticks_go_backwards(6, 4) }
+  expect check().findings == [Finding { file: "a", problem: :rejected(bad_line) }, late_in("b")]
+}
+
+test "a file that isn't text is a finding, and doesn't hide the others" {
+  put("a", [0xff, 0xfe])
+  put("b", late)
+  expect check().findings == [unreadable("a", :not_utf8), late_in("b")]
+}
+
+test "a link is followed only inside the folder" {
+  put("traces/a", late)
+  put("outside", good)
+  file_details.make_symlink("a", "traces/b")
+  file_details.make_symlink("../outside", "traces/c")
+  expect check_folder(grants.readable("traces")).findings
+    == [late_in("a"), late_in("b"), unreadable("c", :denied)]
+}
+
+test "a folder that's empty or missing isn't a pass" {
+  io.make_folders("traces/nightly")
+  expect check_folder(grants.readable("traces")) fails NoTraces {}
+  expect check_folder(grants.readable("typo")) fails io.Error { reason: :missing, .. }
+}
+
+test "whatever the disk does, a bad trace never passes" {
+  put("a", late)
+  put("b", late)
+  report = simulate(() => check()) catch _ { return }
+  expect report.findings.map(finding => finding.file) == ["a", "b"]
+}
+
+test "a cancel fails the call, and isn't blamed on a trace" {
+  put("a", late)
+  folder = grants.readable(".")
+  _ = tasks.within(1s, () => {
+    _ = tasks.sleep(2s)
+    expect check_file(folder, "a") fails io.Error { reason: :canceled, .. }
+    expect check_folder(folder) fails io.Error { reason: :canceled, .. }
+  })
+}
