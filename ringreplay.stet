@@ -7,6 +7,7 @@ must be proved
 
 import grants
 import io
+import printf
 import ./recording
 import ./replay
 
@@ -26,6 +27,22 @@ pub type Problem = violation(Violation) | rejected(BadLine) | unreadable(io.Erro
 
 // The folder has no files. That's most likely the wrong folder, so it doesn't count as a pass.
 pub data NoTraces {}
+
+NoTraces is Shown {
+  fn text(self) -> LogLine { "the folder has no traces" }
+}
+
+// One line in the form that compilers use, as in "a.trace:7: timeout flush never fired, …".
+Finding is Shown {
+  fn text(self) -> Text {
+    // Names come from the folder, and mustn't be able to start a line or control a terminal.
+    printf.replace_control_chars(match @problem {
+      :violation(violation) => "{@file}:{violation.line}: {describe_violation(violation)}"
+      :rejected(bad) => "{@file}:{bad.line}: trace rejected: {describe_flaw(bad.flaw)}"
+      :unreadable(error) => error.unquoted()
+    })
+  }
+}
 
 // Replays every file in the folder and below it. Fails with an io.Error if a folder can't be
 // listed, or the task is canceled.
@@ -56,4 +73,26 @@ fn check_file(folder: grants.Readable, file: Str) -> List<Problem> fails io.Erro
 fn check_text(text: Str) -> List<Problem> {
   trace = recording.parse(text) catch bad_line { return [:rejected(bad_line)] }
   replay.find_violations(trace).map(violation => :violation(violation))
+}
+
+fn describe_violation(violation: Violation) -> Text {
+  fired = "fired on tick {violation.tick}"
+  what = match violation.fault {
+    :fired_early(due) => "{fired}, but wasn't due until tick {due}"
+    :fired_late(due) => "{fired}, but was due on tick {due}"
+    :never_fired(due) => "never fired, but was due on tick {due}"
+    :fired_again(first_line) => "{fired}, but had already fired at line {first_line}"
+    :fired_after_cancel(cancel_line) => "{fired}, but was canceled at line {cancel_line}"
+    :never_armed => "{fired}, but hadn't been armed"
+  }
+
+  "timeout {violation.timeout} {what}"
+}
+
+fn describe_flaw(flaw: Flaw) -> Text {
+  match flaw {
+    :malformed => "this line isn't a well-formed event"
+    :ticks_go_backwards(from, to) => "ticks go backwards, from {from} to {to}"
+    :name_reused(name) => "timeout {name} has already been armed"
+  }
 }

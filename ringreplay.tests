@@ -86,3 +86,48 @@ test "a cancel fails the call, and isn't blamed on a trace" {
     expect check_folder(folder) fails io.Error { reason: :canceled, .. }
   })
 }
+
+fn messages() -> List<Text> { check().findings.map(finding => "{finding}") }
+
+test "each violation prints with its file and line" {
+  text = """
+    0 timeout early completions=0 ticks=5
+    0 timeout late completions=0 ticks=5
+    0 timeout lost completions=0 ticks=5
+    0 timeout canceled completions=0 ticks=5
+    1 cancel canceled
+    4 fire early
+    5 fire early
+    5 fire canceled
+    6 fire late
+    7 fire ghost
+    """
+
+  put("runs/a", text)
+  expect messages() == [
+    "runs/a:3: timeout lost never fired, but was due on tick 5",
+    "runs/a:6: timeout early fired on tick 4, but wasn't due until tick 5",
+    "runs/a:7: timeout early fired on tick 5, but had already fired at line 6",
+    "runs/a:8: timeout canceled fired on tick 5, but was canceled at line 5",
+    "runs/a:9: timeout late fired on tick 6, but was due on tick 5",
+    "runs/a:10: timeout ghost fired on tick 7, but hadn't been armed",
+  ]
+}
+
+test "a trace that couldn't be checked prints with the reason" {
+  put("a", "5 tick\n4 tick\n")
+  put("b", "5 tock\n")
+  put("c", "0 timeout t completions=0 ticks=5\n".repeat(2))
+  put("d", [0xff])
+  expect messages() == [
+    "a:2: trace rejected: ticks go backwards, from 5 to 4",
+    "b:1: trace rejected: this line isn't a well-formed event",
+    "c:2: trace rejected: timeout t has already been armed",
+    "d: it isn't UTF-8 text",
+  ]
+}
+
+test "a name can't put control characters in a message" {
+  put("a\nb", "0 fire \u{1b}[2J\n")
+  expect messages() == ["a\u{fffd}b:1: timeout \u{fffd}[2J fired on tick 0, but hadn't been armed"]
+}
