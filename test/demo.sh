@@ -1,0 +1,58 @@
+#!/bin/sh
+# Runs the built demo on real folders: the sample traces, odd files, and a trace of a million lines.
+set -e
+
+work=$(mktemp -d)
+trap 'rm -rf "$work"' EXIT
+stet build demo/main.stet -o "$work/demo"
+
+# Expects the demo, given the folder $1, to exit with $2 and to print what's on standard input.
+expect() {
+  code=0
+  "$work/demo" "$1" > "$work/printed" < /dev/null || code=$?
+  diff - "$work/printed"
+  test "$code" = "$2"
+}
+
+expect demo/traces 1 <<'END'
+buggy.trace:3: timeout idle never fired, but was due on tick 15
+buggy.trace:6: timeout batch fired on tick 10, but was due on tick 3
+buggy.trace:7: timeout batch fired on tick 11, but had already fired at line 6
+clock-skew.trace:3: trace rejected: ticks go backwards, from 7 to 6
+4 findings in 3 traces
+END
+
+mkdir "$work/traces"
+expect "$work/traces" 2 < /dev/null
+
+cp demo/traces/good.trace "$work/traces"
+expect "$work/traces" 0 <<'END'
+0 findings in 1 trace
+END
+
+# A pipe mustn't hang the check, and a link mustn't lead it out of the folder.
+mkfifo "$work/traces/pipe"
+echo "0 fire secret" > "$work/outside"
+ln -s ../outside "$work/traces/link"
+expect "$work/traces" 1 <<'END'
+link: access is denied
+pipe: it's a pipe, a socket or a device that can't be used here
+2 findings in 3 traces
+END
+
+# All the timeouts are pending at once and wait for the last completion, so a replay that visited
+# each of them at each completion would take minutes.
+mkdir "$work/large"
+awk -v n=250000 'BEGIN {
+  for (i = 0; i < n; i++) {
+    print i, "timeout t" i, "completions=" (n - i), "ticks=" n
+    print i, "submit r" i
+    print i, "complete r" i
+  }
+  for (i = 1; i < n; i++) print n - 1, "fire t" i
+  print n, "fire t0"
+}' > "$work/large/a.trace"
+expect "$work/large" 1 <<'END'
+a.trace:1000000: timeout t0 fired on tick 250000, but was due on tick 249999
+1 finding in 1 trace
+END
