@@ -8,6 +8,10 @@ pub type Action = tick | submit | complete | arm(Request) | cancel(Str) | fire(S
 
 pub data Event { line: Int, tick: u64, action: Action }
 
+pub spec fn Event.arms(self, name: Str) -> Bool {
+  @action is :arm(request) and request.name == name
+}
+
 // The timeout that the event is about, if any.
 pub fn Event.timeout_name(self) -> Str? {
   match @action {
@@ -18,10 +22,19 @@ pub fn Event.timeout_name(self) -> Str? {
 }
 
 // Whether a line is blank or a comment, and so holds no event.
-pub fn is_ignored(text: Str) -> Bool { text.is_blank() or text.trim_start().starts_with("#") }
+pub fn is_ignored(text: Str) -> Bool {
+  claim never panics
+  claim terminates
+
+  text.is_blank() or text.trim_start().starts_with("#")
+}
 
 // Reads a line such as "12 fire flush". Returns none if it isn't a well-formed event.
 pub fn parse_event(line: Int, text: Str) -> Event? {
+  claim never panics
+  claim terminates
+  claim if result is some(parsed) { parsed.line == line }
+
   words = text.words().list()
   tick = try (try words.first()).to_u64()
   Event { line, tick, action: try parse_action(words[1..]) }

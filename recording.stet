@@ -3,6 +3,10 @@ import ./event { Event }
 
 // The events of one trace, in the order in which they were recorded.
 pub type Recording { pub readonly events: List<Event> = [], armed: Set<Text> = Set() }
+  claim is_valid(@events)
+  claim every name: Str {
+    @armed.has(name) == any earlier in @events { earlier.arms(name) }
+  }
 
 pub type Flaw = malformed | ticks_go_backwards(from: u64, to: u64) | name_reused(Text)
 
@@ -10,8 +14,24 @@ pub data BadLine { line: Int, flaw: Flaw }
 
 // Reads a trace, and stops at its first bad line.
 pub fn parse(text: Str) -> Recording fails BadLine {
+  spec lines = text.lines()
+
+  // Every event is kept, in the order of its line.
+  claim if succeeds { result.events == events_above(lines, lines.size) }
+  claim fails == any index in 0..lines.size { is_bad(lines, index) }
+  claim if fails BadLine { line, flaw } {
+    1 <= line <= lines.size
+      and is_bad(lines, line - 1)
+      and (every index in 0..line - 1 { not is_bad(lines, index) })
+      and (flaw is :ticks_go_backwards(_, _)) == goes_backwards(lines, line - 1)
+  }
+
   var recording = Recording {}
   for index, content in text.lines() {
+    invariant recording.events == events_above(lines, index)
+    invariant every earlier in recording.events { earlier.line <= index }
+    invariant every above in 0..index { not is_bad(lines, above) }
+
     if event.is_ignored(content) { continue }
     line = index + 1
     recording.add(event.parse_event(line, content) else fail BadLine { line, flaw: :malformed })
@@ -21,6 +41,15 @@ pub fn parse(text: Str) -> Recording fails BadLine {
 }
 
 fn Recording.add(edit self, take next: Event) fails BadLine {
+  proved require every earlier in @events { earlier.line < next.line }
+
+  claim fails == (is_behind(old next, old @events) or reuses_name(old next, old @events))
+  claim if succeeds { @events == old @events + [old next] }
+  claim if fails BadLine { line, flaw } {
+    line == old next.line
+      and (flaw is :ticks_go_backwards(_, _)) == is_behind(old next, old @events)
+  }
+
   if @events.last() is some(last) and next.tick < last.tick {
     fail BadLine { line: next.line, flaw: :ticks_go_backwards(last.tick, next.tick) }
   }
@@ -35,4 +64,46 @@ fn Recording.add(edit self, take next: Event) fails BadLine {
   }
 
   @events.push(next)
+}
+
+// The claims above are written in these terms.
+
+// Lines rise, ticks never fall, and no name is armed twice.
+pub spec fn is_valid(events: [Event]) -> Bool {
+  every j in 0..events.size {
+    every i in 0..j {
+      events[i].line < events[j].line
+        and events[i].tick <= events[j].tick
+        and not (events[j].action is :arm(request) and events[i].arms(request.name))
+    }
+  }
+}
+
+spec fn event_on(lines: [Str], index: Int) -> Event? {
+  if not 0 <= index < min(lines.size, 1 << 56) or event.is_ignored(lines[index]) { return none }
+  event.parse_event(index + 1, lines[index])
+}
+
+spec fn events_above(lines: [Str], index: Int) -> [Event] {
+  if index <= 0 { return [] }
+  events_above(lines, index - 1)
+    + if event_on(lines, index - 1) is some(last) { [last] } else { [] }
+}
+
+spec fn is_behind(next: Event, events: [Event]) -> Bool {
+  any earlier in events { next.tick < earlier.tick }
+}
+
+spec fn reuses_name(next: Event, events: [Event]) -> Bool {
+  next.action is :arm(request) and any earlier in events { earlier.arms(request.name) }
+}
+
+spec fn goes_backwards(lines: [Str], index: Int) -> Bool {
+  event_on(lines, index) is some(next) and is_behind(next, events_above(lines, index))
+}
+
+spec fn is_bad(lines: [Str], index: Int) -> Bool {
+  if not 0 <= index < lines.size or event.is_ignored(lines[index]) { return false }
+  next = event_on(lines, index) else return true
+  is_behind(next, events_above(lines, index)) or reuses_name(next, events_above(lines, index))
 }
