@@ -4,6 +4,7 @@
 // separate because a timeout that fires early may be due at a completion that's yet to come.
 import ./event { Event }
 import ./recording { Recording }
+import ./rules
 
 // What a timeout did wrong. `due` is the tick on which it should have fired. That's an arming tick
 // plus T at most, which may not fit in 64 bits.
@@ -32,11 +33,43 @@ data History { completion_ticks: List<u64> = [], timeouts: Map<Text, Timeout> = 
 
 // Returns the trace's violations in the order of their lines.
 pub fn find_violations(trace: Recording) -> List<Violation> {
+  spec events = trace.events
+
+  // Every fault is reported, once, and nothing else is.
+  claim every at in 0..events.size {
+    rules.fault_at(events, at) is none or any found in result { rules.reports(found, events, at) }
+  }
+
+  claim every found in result {
+    any at in 0..events.size { rules.reports(found, events, at) }
+  }
+
+  claim every j in 0..result.size {
+    every i in 0..j { result[i].line < result[j].line }
+  }
+
   var history = History {}
-  for at, next in trace.events { history.note(at, next) }
+  for at in 0..trace.events.size {
+    invariant history.covers(events, at)
+
+    history.note(trace.events, at)
+  }
 
   var violations = List<Violation>()
   for at, next in trace.events {
+    invariant every done in 0..at {
+      rules.fault_at(events, done) is none
+        or any found in violations { rules.reports(found, events, done) }
+    }
+
+    invariant every found in violations {
+      any done in 0..at { rules.reports(found, events, done) }
+    }
+
+    invariant every j in 0..violations.size {
+      every i in 0..j { violations[i].line < violations[j].line }
+    }
+
     name = next.timeout_name() else continue
     fault = history.fault_at(trace.events, at) else continue
     violations.push(Violation { line: next.line, tick: next.tick, timeout: name, fault })
@@ -45,7 +78,12 @@ pub fn find_violations(trace: Recording) -> List<Violation> {
   violations
 }
 
-fn History.note(edit self, at: Size, next: Event) {
+fn History.note(edit self, events: [Event], at: Size) {
+  proved require at < events.size, recording.is_valid(events), @covers(events, at)
+
+  claim @covers(events, at + 1)
+
+  next = events[at]
   match next.action {
     :tick | :submit => {}
     :complete => @completion_ticks.push(next.tick)
@@ -66,16 +104,27 @@ fn History.note(edit self, at: Size, next: Event) {
 }
 
 fn History.fault_at(self, events: [Event], at: Size) -> Fault? {
+  proved require at < events.size, recording.is_valid(events), @covers(events, events.size)
+
+  claim result == rules.fault_at(events, at)
+
   match events[at].action {
     :tick | :submit | :complete | :cancel(_) => none
-    :arm(request) => @arming_fault(events, request.name)
+    :arm(request) => @arming_fault(events, at, request.name)
     :fire(name) => @firing_fault(events, at, name)
   }
 }
 
 // A timeout that never fires has no line of its own to blame, so it's reported where it was armed.
-fn History.arming_fault(self, events: [Event], name: Str) -> Fault? {
+fn History.arming_fault(self, events: [Event], at: Size, name: Str) -> Fault? {
+  proved require at < events.size, recording.is_valid(events), @covers(events, events.size)
+  proved require events[at].arms(name)
+
+  claim result == rules.fault_at(events, at)
+
   timeout = @timeouts[name]
+  prove timeout.armed_at == at
+  proof due_is_right(timeout, events)
   if timeout.fired_at is not none or timeout.canceled_at is not none { return none }
 
   due = timeout.due(@completion_ticks)
@@ -83,8 +132,15 @@ fn History.arming_fault(self, events: [Event], name: Str) -> Fault? {
 }
 
 fn History.firing_fault(self, events: [Event], at: Size, name: Str) -> Fault? {
+  proved require at < events.size, recording.is_valid(events), @covers(events, events.size)
+  proved require events[at].action == :fire(name)
+
+  claim result == rules.fault_at(events, at)
+
   timeout = @timeouts.get(name) else return :never_armed
   if at < timeout.armed_at { return :never_armed }
+  prove events[..at].find_where(earlier => earlier.arms(name)) == timeout.armed_at
+  proof due_is_right(timeout, events)
   if timeout.fired_at is some(first) and first < at { return :fired_again(events[first].line) }
   if timeout.canceled_at is some(cancel) and cancel < at {
     return :fired_after_cancel(events[cancel].line)
@@ -105,4 +161,41 @@ fn Timeout.due(self, completion_ticks: [u64]) -> i128 {
 // Whether its Nth completion is among the trace's first `arrived` completions.
 fn Timeout.has_enough(self, arrived: Size) -> Bool {
   0 < @completions_wanted <= arrived - @completions_before
+}
+
+// Whether the history is right about the events above `end`.
+spec fn History.covers(self, events: [Event], end: Int) -> Bool {
+  0 <= end <= events.size
+    and @completion_ticks == rules.completion_ticks(events[..end])
+    and (every at in 0..end {
+      if events[at].action is :arm(request) { @timeouts.has(request.name) }
+    })
+    and every name, timeout in @timeouts {
+      timeout.covers(events, end) and events[timeout.armed_at].arms(name)
+    }
+}
+
+spec fn Timeout.covers(self, events: [Event], end: Int) -> Bool {
+  @armed_at < end <= events.size
+    and @matches_arming(events)
+    and @fired_at == rules.first_firing(events, @armed_at, end)
+    and @canceled_at == rules.first_timely_cancel(events, @armed_at, end)
+}
+
+spec fn Timeout.matches_arming(self, events: [Event]) -> Bool {
+  @armed_at < events.size
+    and events[@armed_at].action is :arm(request)
+    and @expiry == events[@armed_at].tick + request.ticks
+    and @completions_wanted == request.completions
+    and @completions_before == rules.completion_ticks(events[..@armed_at]).size
+}
+
+proof fn due_is_right(timeout: Timeout, events: [Event]) {
+  require timeout.matches_arming(events), events.size <= 1 << 48
+
+  claim timeout.due(rules.completion_ticks(events)) == rules.due_tick(events, timeout.armed_at)
+
+  prove rules.completion_ticks(events)
+    == rules.completion_ticks(events[..timeout.armed_at])
+      + rules.completion_ticks(events[timeout.armed_at..])
 }
