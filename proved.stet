@@ -1,0 +1,138 @@
+// What must never happen to a user, proved of the real replay. These laws are stated without
+// rules.stet, so they would catch a mistake in it. This file is only here for its proofs.
+import ./event { Event }
+import ./recording { Recording }
+import ./replay { find_violations }
+import ./rules
+
+// A timeout that fires twice is always reported, whatever else happened to it.
+pub proof fn second_firing_is_reported(trace: Recording, armed: Int, first: Int, second: Int) {
+  spec events = trace.events
+
+  require first < second, fires(events, armed, first), fires(events, armed, second)
+
+  claim any found in find_violations(trace) {
+    found.line == events[second].line and found.fault is :fired_again(_)
+  }
+
+  prove rules.is_firing(events, armed, first)
+  prove rules.fault_at(events, second) is some(:fired_again(_))
+}
+
+// A firing above the arming isn't that timeout's, but it doesn't go unnoticed either.
+pub proof fn unarmed_firing_is_reported(trace: Recording, fired: Int) {
+  spec events = trace.events
+
+  require 0 <= fired < events.size, events[fired].action is :fire(_)
+  require every armed in 0..fired { not fires(events, armed, fired) }
+
+  claim any found in find_violations(trace) { found.line == events[fired].line }
+
+  prove rules.fault_at(events, fired) is some(:never_armed)
+}
+
+// A timeout that never fires is reported if the trace reaches its deadline with no cancel before.
+pub proof fn lost_timeout_is_reported(trace: Recording, armed: Int) {
+  spec events = trace.events
+
+  require 0 <= armed < events.size, has_expired(events, armed, events.size - 1)
+  require every at in armed..events.size { not fires(events, armed, at) }
+  require every at in armed..events.size {
+    if cancels(events, armed, at) { has_expired(events, armed, at) }
+  }
+
+  claim any found in find_violations(trace) {
+    found.line == events[armed].line and found.fault is :never_fired(_)
+  }
+
+  due_by_expiry(events, armed, events.size - 1)
+  prove rules.fault_at(events, armed) is some(:never_fired(_))
+}
+
+// A timeout that's canceled before its deadline is never reported for failing to fire.
+pub proof fn canceled_timeout_is_not_expected(trace: Recording, armed: Int, cancel: Int) {
+  spec events = trace.events
+
+  require 0 <= armed < cancel < events.size
+  require cancels(events, armed, cancel), not has_expired(events, armed, cancel)
+
+  claim every found in find_violations(trace) { found.line != events[armed].line }
+
+  prove rules.is_timely_cancel(events, armed, cancel)
+  prove rules.fault_at(events, armed) is none
+}
+
+// A firing on a later tick than one on which the timeout had expired is reported.
+pub proof fn late_firing_is_reported(trace: Recording, armed: Int, expired: Int, fired: Int) {
+  spec events = trace.events
+
+  require 0 <= armed <= expired < fired < events.size, fires(events, armed, fired)
+  require has_expired(events, armed, expired), events[expired].tick < events[fired].tick
+
+  claim any found in find_violations(trace) { found.line == events[fired].line }
+
+  due_by_expiry(events, armed, expired)
+  prove rules.fault_at(events, fired) is not none
+}
+
+// A firing is reported if the timeout hasn't expired by the end of that tick.
+pub proof fn early_firing_is_reported(trace: Recording, armed: Int, fired: Int) {
+  spec events = trace.events
+
+  require 0 <= armed < fired < events.size, fires(events, armed, fired)
+  require every at in armed..events.size {
+    if events[at].tick <= events[fired].tick { not has_expired(events, armed, at) }
+  }
+
+  claim any found in find_violations(trace) { found.line == events[fired].line }
+
+  if events[armed].action is :arm(request) {
+    nth_completion_arrives(events[armed..], request.completions)
+  }
+
+  prove rules.due_tick(events, armed) > events[fired].tick
+  prove rules.fault_at(events, fired) is not none
+}
+
+// Whether T ticks have elapsed or N completions have arrived, once the event at `at` has happened.
+spec fn has_expired(events: [Event], armed: Int, at: Int) -> Bool {
+  0 <= armed <= at < events.size
+    and events[armed].action is :arm(request)
+    and (events[at].tick - events[armed].tick >= request.ticks
+      or 0 < request.completions <= events[armed..=at].count(other => other.action is :complete))
+}
+
+spec fn fires(events: [Event], armed: Int, at: Int) -> Bool {
+  0 <= armed < at < events.size
+    and events[armed].action is :arm(request)
+    and events[at].action is :fire(name)
+    and name == request.name
+}
+
+spec fn cancels(events: [Event], armed: Int, at: Int) -> Bool {
+  0 <= armed < at < events.size
+    and events[armed].action is :arm(request)
+    and events[at].action is :cancel(name)
+    and name == request.name
+}
+
+proof fn due_by_expiry(events: [Event], armed: Int, at: Int) {
+  require recording.is_valid(events), has_expired(events, armed, at)
+
+  claim rules.due_tick(events, armed) <= events[at].tick
+
+  spec so_far = rules.completion_ticks(events[armed..=at])
+  prove rules.completion_ticks(events[armed..]) == so_far + rules.completion_ticks(events[at + 1..])
+  prove every other in events[armed..=at] { other.tick <= events[at].tick }
+  prove every tick in so_far { tick <= events[at].tick }
+}
+
+proof fn nth_completion_arrives(events: [Event], n: Int) {
+  claim if rules.completion_ticks(events).get(n - 1) is some(tick) {
+    any at in 0..events.size {
+      events[at].tick == tick and events[..=at].count(other => other.action is :complete) == n
+    }
+  }
+
+  if events.size > 0 { nth_completion_arrives(events[..events.size - 1], n) }
+}
