@@ -4,6 +4,7 @@
 pub module
 
 must be proved
+must only panic explicitly
 
 import grants
 import io
