@@ -14,9 +14,6 @@ pub proof fn second_firing_is_reported(trace: Recording, armed: Int, first: Int,
   claim any found in find_violations(trace) {
     found.line == events[second].line and found.fault is :fired_again(_)
   }
-
-  prove rules.is_firing(events, armed, first)
-  prove rules.fault_at(events, second) is some(:fired_again(_))
 }
 
 // A firing above the arming isn't that timeout's, but it doesn't go unnoticed either.
@@ -27,8 +24,6 @@ pub proof fn unarmed_firing_is_reported(trace: Recording, fired: Int) {
   require every armed in 0..fired { not fires(events, armed, fired) }
 
   claim any found in find_violations(trace) { found.line == events[fired].line }
-
-  prove rules.fault_at(events, fired) is some(:never_armed)
 }
 
 // A timeout that never fires is reported if the trace reaches its deadline with no cancel before.
@@ -59,7 +54,6 @@ pub proof fn canceled_timeout_is_not_expected(trace: Recording, armed: Int, canc
   claim every found in find_violations(trace) { found.line != events[armed].line }
 
   prove rules.is_timely_cancel(events, armed, cancel)
-  prove rules.fault_at(events, armed) is none
 }
 
 // A firing on a later tick than one on which the timeout had expired is reported.
@@ -72,7 +66,6 @@ pub proof fn late_firing_is_reported(trace: Recording, armed: Int, expired: Int,
   claim any found in find_violations(trace) { found.line == events[fired].line }
 
   due_by_expiry(events, armed, expired)
-  prove rules.fault_at(events, fired) is not none
 }
 
 // A firing is reported if the timeout hasn't expired by the end of that tick.
@@ -89,9 +82,6 @@ pub proof fn early_firing_is_reported(trace: Recording, armed: Int, fired: Int) 
   if events[armed].action is :arm(request) {
     nth_completion_arrives(events[armed..], request.completions)
   }
-
-  prove rules.due_tick(events, armed) > events[fired].tick
-  prove rules.fault_at(events, fired) is not none
 }
 
 // Whether T ticks have elapsed or N completions have arrived, once the event at `at` has happened.
@@ -120,11 +110,6 @@ proof fn due_by_expiry(events: [Event], armed: Int, at: Int) {
   require recording.is_valid(events), has_expired(events, armed, at)
 
   claim rules.due_tick(events, armed) <= events[at].tick
-
-  spec so_far = rules.completion_ticks(events[armed..=at])
-  prove rules.completion_ticks(events[armed..]) == so_far + rules.completion_ticks(events[at + 1..])
-  prove every other in events[armed..=at] { other.tick <= events[at].tick }
-  prove every tick in so_far { tick <= events[at].tick }
 }
 
 proof fn nth_completion_arrives(events: [Event], n: Int) {

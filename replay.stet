@@ -50,6 +50,7 @@ pub fn find_violations(trace: Recording) -> List<Violation> {
 
   var history = History {}
   for at in 0..trace.events.size {
+    // The history says what the rules say, of the events so far.
     invariant history.covers(events, at)
 
     history.note(trace.events, at)
@@ -64,10 +65,6 @@ pub fn find_violations(trace: Recording) -> List<Violation> {
 
     invariant every found in violations {
       any done in 0..at { rules.reports(found, events, done) }
-    }
-
-    invariant every j in 0..violations.size {
-      every i in 0..j { violations[i].line < violations[j].line }
     }
 
     name = next.timeout_name() else continue
@@ -194,8 +191,4 @@ proof fn due_is_right(timeout: Timeout, events: [Event]) {
   require timeout.matches_arming(events), events.size <= 1 << 48
 
   claim timeout.due(rules.completion_ticks(events)) == rules.due_tick(events, timeout.armed_at)
-
-  prove rules.completion_ticks(events)
-    == rules.completion_ticks(events[..timeout.armed_at])
-      + rules.completion_ticks(events[timeout.armed_at..])
 }
