@@ -17,3 +17,14 @@ SPEC.md gives no file format, so README.md defines one. It also leaves these cas
 5. A trace whose ticks go backwards is rejected at that line, and is never reordered.
 6. No trace is passed over in silence, and a bad one doesn't hide what's wrong in the others.
 7. My traces are only read, and nothing outside their folder is.
+
+## Other rules
+- Completions aren't matched with submissions. One with no submission still counts, and so does each of several for one submission.
+- A timeout's firing or cancel isn't a completion for other timeouts.
+- A cancel does nothing if its timeout hasn't been armed, and it doesn't excuse a firing above it.
+- If a timeout fires early and the trace ends before its Nth completion, the due tick that's reported is its arming tick plus T.
+- A rejected trace has only its rejection reported, and none of the violations above that line.
+- Hidden files are traces too, and an empty file is a clean trace.
+- A link to a file is followed if it stays inside the folder. Any other link, and a pipe or a device, is reported as unreadable.
+- If the caller's task is canceled, the call fails, and doesn't return part of a report.
+- In a printed finding, a control character in a name is replaced by U+FFFD.

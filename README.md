@@ -1,3 +1,75 @@
 # ringreplay
+A Stet package that replays recorded ring traces, and checks that each timeout fired after N completions or T ticks, whichever came first, and exactly once. You give it a read-only handle on a folder, and it reports each violation with its file and line.
 
-A Stet package that replays recorded ring traces, and checks that each timeout fired when it should have, and exactly once.
+## Using it
+Add it with `stet add PATH/TO/THIS/FOLDER local/ringreplay`. In your package.stet, put `may use files.read` below the package's entry, and `may read traces` in your program's limits.
+
+```stet
+import grants
+import local/ringreplay
+
+fn main() -> u8 {
+  report = ringreplay.check_folder(grants.readable("traces"))
+  for finding in report.findings { Console.print("{finding}") }
+  if report.findings.is_empty() { 0 } else { 1 }
+}
+```
+
+Every file in the folder and below it is replayed as a trace of its own. All is well exactly when `findings` is empty. The call fails if the folder has no files, or it or a subfolder can't be listed. Each finding has a `file` and a `problem`:
+
+| Problem | Meaning |
+|-|-|
+| `:violation(v)` | A timeout misbehaved. `v` has the `line`, the `tick`, the `timeout`'s name and a `fault` (below). |
+| `:rejected(bad)` | The trace wasn't replayed. `bad` has its first bad `line`, and a `flaw`: `:malformed`, `:ticks_go_backwards(from, to)` or `:name_reused(name)`. |
+| `:unreadable(error)` | The file couldn't be read as UTF-8 text. |
+
+To try it, build the demo and run it on the sample traces:
+
+    $ stet build demo/main.stet -o tmp/demo
+    $ tmp/demo demo/traces
+    buggy.trace:3: timeout idle never fired, but was due on tick 15
+    buggy.trace:6: timeout batch fired on tick 10, but was due on tick 3
+    buggy.trace:7: timeout batch fired on tick 11, but had already fired at line 6
+    clock-skew.trace:3: trace rejected: ticks go backwards, from 7 to 6
+    4 findings in 3 traces
+
+One trace is held in memory at a time. One of 8 million lines (250 MB) took about 2 seconds and 1 GB.
+
+## Traces
+A trace has one event on each line, which begins with its tick. Blank lines, and lines that begin with `#`, are skipped.
+
+| Line | Event |
+|-|-|
+| `0 timeout batch completions=2 ticks=10` | Arms `batch` to fire after N = 2 completions or T = 10 ticks. With `completions=0`, only the ticks count. |
+| `1 submit read-1` | A submission. |
+| `3 complete read-1` | A completion, which counts for every timeout that's armed above it. |
+| `4 fire batch` | The timeout fired. |
+| `5 cancel batch` | The timeout was canceled. |
+| `20 tick` | Time passed. End a trace with one, to say how long the run went on. |
+
+Numbers are unsigned and have up to 64 bits. Ticks may repeat or jump, but not go backwards. A name is any word, and each timeout in a trace needs its own.
+
+## Faults
+A timeout is *due* on the earlier of the tick of the Nth completion after its arming, and its arming tick plus T. A cancel is *in time* if it comes before both T ticks and N completions. A line gets the first of these faults that fits:
+
+| Fault | Reported at | Meaning |
+|-|-|-|
+| `:never_armed` | the firing | No line above it armed that timeout. |
+| `:fired_again(first_line)` | the firing | It had already fired. |
+| `:fired_after_cancel(cancel_line)` | the firing | It had been canceled in time. |
+| `:fired_early(due)`, `:fired_late(due)` | the firing | It fired on some other tick than the one on which it was due. |
+| `:never_fired(due)` | the arming | The trace reached the tick on which it was due, and it never fired and wasn't canceled in time. |
+
+NOTES.md says how ties are settled.
+
+## What's proved
+For the events of any trace that's accepted:
+- The replay finds exactly the faults in the table above, each once, in the order of their lines, and with the right line, tick, name and due tick. So a timeout that behaved is never reported (replay.stet, against the definitions in rules.stet).
+- A timeout that fires twice, fires early or late, or never fires although its deadline was reached with no cancel in time, is always reported. One that's canceled in time is never reported for failing to fire (proved.stet, which is stated without those definitions).
+
+For any text, given what each single line says:
+- It's rejected exactly when a line is malformed, has a tick that goes backwards or arms a name again, and then at the first such line. Otherwise every event is kept, in the order of its line (recording.stet).
+
+No index or sum in the package's own code can go out of range, and the compiler checks that the package can only read files.
+
+These are only tested: reading a line's words and numbers, telling comments from events, finding and reading the folder's files, gathering each trace's results into the report, and the wording of messages. The replay is also compared with an independent model, on generated traces.
