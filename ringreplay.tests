@@ -131,3 +131,5 @@ test "a name can't put control characters in a message" {
   put("a\nb", "0 fire \u{1b}[2J\n")
   expect messages() == ["a\u{fffd}b:1: timeout \u{fffd}[2J fired on tick 0, but hadn't been armed"]
 }
+
+expect "{NoTraces {}}" == "the folder has no traces"
