@@ -24,6 +24,7 @@ SPEC.md gives no file format, so README.md defines one. It also leaves these cas
 - A cancel does nothing if its timeout hasn't been armed, and it doesn't excuse a firing above it.
 - If a timeout fires early and the trace ends before its Nth completion, the due tick that's reported is its arming tick plus T.
 - A rejected trace has only its rejection reported, and none of the violations above that line.
+- A line ends with LF or CR LF. A comment with a CR in the middle is malformed, since it could hide events.
 - Hidden files are traces too, and an empty file is a clean trace.
 - A link to a file is followed if it stays inside the folder. Any other link, and a pipe or a device, is reported as unreadable.
 - If the caller's task is canceled, the call fails, and doesn't return part of a report.

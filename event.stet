@@ -26,7 +26,9 @@ pub fn is_ignored(text: Str) -> Bool {
   claim never panics
   claim terminates
 
-  text.is_blank() or text.trim_start().starts_with("#")
+  // A trace whose lines end with CR alone is all one line, which mustn't pass for a comment.
+  content = text.trim()
+  text.is_blank() or content.starts_with("#") and not content.has('\r')
 }
 
 // Reads a line such as "12 fire flush". Returns none if it isn't a well-formed event.

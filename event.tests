@@ -45,9 +45,11 @@ test "a malformed line isn't guessed at" {
 }
 
 test is_ignored {
-  ""          => true
-  " \t"       => true
-  "# a note"  => true
-  "  #7 tick" => true
-  "7 fire #1" => false
+  ""                 => true
+  " \t"              => true
+  "# a note"         => true
+  "  #7 tick"        => true
+  "# a note\r"       => true
+  "7 fire #1"        => false
+  "# a note\r7 tick" => false
 }

@@ -9,6 +9,14 @@ test "a byte order mark, CR LF and an unfinished last line are accepted" {
   expect event_lines("\u{feff}0 tick\r\n1 tick\r\n2 tick") == [1, 2, 3]
 }
 
+test "a trace whose lines end with CR alone is rejected, even if it begins with a comment" {
+  first = each("# run 7", "0 tick")
+  expect parse("{first}\r0 timeout a completions=0 ticks=1\r9 tick\r") fails BadLine {
+    line: 1,
+    flaw: :malformed,
+  }
+}
+
 test "ticks may repeat or jump" {
   expect event_lines("5 tick\n5 tick\n900 tick\n") == [1, 2, 3]
 }
