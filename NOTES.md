@@ -27,5 +27,5 @@ SPEC.md gives no file format, so README.md defines one. It also leaves these cas
 - A line ends with LF or CR LF. A comment with a CR in the middle is malformed, since it could hide events.
 - Hidden files are traces too, and an empty file is a clean trace.
 - A link to a file is followed if it stays inside the folder. Any other link, and a pipe or a device, is reported as unreadable.
-- If the caller's task is canceled, the call fails, and doesn't return part of a report.
+- If the caller's task is canceled or runs out of time before the last trace has been read, the call fails, and doesn't return part of a report.
 - In a printed finding, a control character in a name is replaced by U+FFFD.

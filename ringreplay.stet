@@ -65,6 +65,10 @@ fn check_file(folder: grants.Readable, file: Str) -> List<Problem> fails io.Erro
   text = folder.read_text(file) catch e {
     // A cancel says nothing about this trace, and would fail all the later reads too.
     if e.reason is :canceled { fail e }
+
+    // If the caller's deadline passed during the read, that looks like a busy file, but the next
+    // wait fails. `tasks.is_canceled` would tell too, but every caller would have to grant `tasks`.
+    if e.reason is :busy { _ = folder.list_names(".") }
     return [:unreadable(e)]
   }
 

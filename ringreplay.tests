@@ -87,6 +87,21 @@ test "a cancel fails the call, and isn't blamed on a trace" {
   })
 }
 
+test "a deadline that passes during a read fails the call, even at the last trace" {
+  put("a", late)
+  folder = grants.readable(".")
+  expect simulate(replay: "lost_request(Fs.read, 1)", () => {
+    tasks.limit_waits(1s, () => check_folder(folder))
+  }) fails io.Error { reason: :canceled, .. }
+}
+
+test "a read that stalls while the caller has time left is a finding, and doesn't hide the others" {
+  put("a", late)
+  put("b", late)
+  report = simulate(replay: "lost_request(Fs.read, 1)", () => check())
+  expect report.findings == [unreadable("a", :busy), late_in("b")]
+}
+
 fn messages() -> List<Text> { check().findings.map(finding => "{finding}") }
 
 test "each violation prints with its file and line" {
