@@ -1,4 +1,5 @@
 // The events of a trace, and how each is written on a line.
+import ./syntax
 
 // Asks to fire after this many completions or this many ticks, whichever comes first. If
 // `completions` is 0, only the ticks count.
@@ -25,6 +26,7 @@ pub fn Event.timeout_name(self) -> Str? {
 pub fn is_ignored(text: Str) -> Bool {
   claim never panics
   claim terminates
+  claim result == (text.is_blank() or syntax.is_comment(text))
 
   // A trace whose lines end with CR alone is all one line, which mustn't pass for a comment.
   content = text.trim()

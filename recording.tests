@@ -17,6 +17,13 @@ test "a trace whose lines end with CR alone is rejected, even if it begins with 
   }
 }
 
+test "a line of any length is read" {
+  name = "n".repeat(100_000)
+  indent = " ".repeat(100_000)
+  expect event_lines("0 fire {name}\n# {name}\n{indent}\n{indent}1 tick") == [1, 4]
+  expect parse("5 tick\n4 fire {name}") fails BadLine { line: 2, flaw: :ticks_go_backwards(5, 4) }
+}
+
 test "ticks may repeat or jump" {
   expect event_lines("5 tick\n5 tick\n900 tick\n") == [1, 2, 3]
 }
