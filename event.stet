@@ -37,7 +37,10 @@ pub fn is_ignored(text: Str) -> Bool {
 pub fn parse_event(line: Int, text: Str) -> Event? {
   claim never panics
   claim terminates
-  claim if result is some(parsed) { parsed.line == line }
+  claim if result is some(parsed) { parsed.line == line and syntax.spells(text, parsed) }
+  claim every meant: Event {
+    if meant.line == line and syntax.spells(text, meant) { result == meant }
+  }
 
   words = text.words().list()
   tick = try (try words.first()).to_u64()
