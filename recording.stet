@@ -24,6 +24,7 @@ pub fn parse(text: Str) -> Recording fails BadLine {
       and is_bad(lines, line - 1)
       and (every index in 0..line - 1 { not is_bad(lines, index) })
       and (flaw is :ticks_go_backwards(_, _)) == goes_backwards(lines, line - 1)
+      and describes(flaw, event_on(lines, line - 1), events_above(lines, line - 1))
   }
 
   var recording = Recording {}
@@ -47,6 +48,7 @@ fn Recording.add(edit self, take next: Event) fails BadLine {
   claim if fails BadLine { line, flaw } {
     line == old next.line
       and (flaw is :ticks_go_backwards(_, _)) == is_behind(old next, old @events)
+      and describes(flaw, old next, old @events)
   }
 
   if @events.last() is some(last) and next.tick < last.tick {
@@ -99,6 +101,17 @@ spec fn reuses_name(next: Event, events: [Event]) -> Bool {
 
 spec fn goes_backwards(lines: [Str], index: Int) -> Bool {
   event_on(lines, index) is some(next) and is_behind(next, events_above(lines, index))
+}
+
+// Whether all that the flaw says is true of a line, given its event and the events above it.
+spec fn describes(flaw: Flaw, on_line: Event?, events: [Event]) -> Bool {
+  next = on_line else return flaw is :malformed
+  match flaw {
+    :malformed => false
+    :ticks_go_backwards(from, to) =>
+      events.last() is some(last) and from == last.tick and to == next.tick and to < from
+    :name_reused(name) => next.arms(name) and any earlier in events { earlier.arms(name) }
+  }
 }
 
 spec fn is_bad(lines: [Str], index: Int) -> Bool {

@@ -38,6 +38,13 @@ test "ticks that go backwards are rejected at that line, whatever its event" {
   }
 }
 
+test "a rejection has the tick of the event above, and the line's own, however large" {
+  expect parse("0 tick\n18446744073709551615 tick\n18446744073709551614 tick") fails BadLine {
+    line: 3,
+    flaw: :ticks_go_backwards(18446744073709551615, 18446744073709551614),
+  }
+}
+
 test "a name can't be armed twice, even after its timeout has fired" {
   text = """
     0 timeout a completions=0 ticks=1
