@@ -56,6 +56,25 @@ pub proof fn canceled_timeout_is_not_expected(trace: Recording, armed: Int, canc
   prove rules.is_timely_cancel(events, armed, cancel)
 }
 
+// A firing after a cancel that came before the deadline is reported, whatever its tick.
+pub proof fn firing_after_cancel_is_reported(
+  trace: Recording,
+  armed: Int,
+  cancel: Int,
+  fired: Int,
+) {
+  spec events = trace.events
+
+  require cancels(events, armed, cancel), not has_expired(events, armed, cancel)
+  require cancel < fired, fires(events, armed, fired)
+
+  claim any found in find_violations(trace) {
+    found.line == events[fired].line and found.fault is :fired_after_cancel(_) | :fired_again(_)
+  }
+
+  prove rules.is_timely_cancel(events, armed, cancel)
+}
+
 // A firing on a later tick than one on which the timeout had expired is reported.
 pub proof fn late_firing_is_reported(trace: Recording, armed: Int, expired: Int, fired: Int) {
   spec events = trace.events
@@ -66,6 +85,15 @@ pub proof fn late_firing_is_reported(trace: Recording, armed: Int, expired: Int,
   claim any found in find_violations(trace) { found.line == events[fired].line }
 
   due_by_expiry(events, armed, expired)
+}
+
+// So is one after more than T ticks, even if the trace has no event between its deadline and then.
+pub proof fn overdue_firing_is_reported(trace: Recording, armed: Int, fired: Int) {
+  spec events = trace.events
+
+  require fires(events, armed, fired), is_overdue(events, armed, fired)
+
+  claim any found in find_violations(trace) { found.line == events[fired].line }
 }
 
 // A firing is reported if the timeout hasn't expired by the end of that tick.
@@ -84,12 +112,83 @@ pub proof fn early_firing_is_reported(trace: Recording, armed: Int, fired: Int) 
   }
 }
 
+// A timeout that fires once, on the tick on which it expires, is never named in a violation.
+pub proof fn punctual_timeout_is_not_reported(
+  trace: Recording,
+  armed: Int,
+  expired: Int,
+  fired: Int,
+) {
+  spec events = trace.events
+
+  require fires(events, armed, fired)
+  require every at in 0..events.size { at == fired or not names_firing(events, armed, at) }
+  require every at in armed..fired {
+    if cancels(events, armed, at) { has_expired(events, armed, at) }
+  }
+
+  // It expires on the tick of its firing, and no sooner.
+  require has_expired(events, armed, expired), events[expired].tick == events[fired].tick
+  require not is_overdue(events, armed, fired)
+  require every at in armed..fired {
+    if events[at].tick < events[fired].tick { not has_expired(events, armed, at) }
+  }
+
+  claim every found in find_violations(trace) { not events[armed].arms(found.timeout) }
+
+  due_by_expiry(events, armed, expired)
+  if events[armed].action is :arm(request) {
+    nth_completion_arrives(events[armed..], request.completions)
+  }
+
+  prove rules.due_tick(events, armed) == events[fired].tick
+  prove rules.fault_at(events, armed) is none
+  prove rules.first_firing(events, armed, fired) is none
+  if rules.first_timely_cancel(events, armed, fired) is some(cancel) {
+    timely_cancel_is_before_expiry(events, armed, cancel)
+  }
+
+  prove rules.first_timely_cancel(events, armed, fired) is none
+  if events[fired].action is :fire(name) {
+    prove events[..fired].find_where(earlier => earlier.arms(name)) == armed
+  }
+
+  prove rules.fault_at(events, fired) is none
+}
+
+// Nor is one that's still waiting when the trace ends.
+pub proof fn pending_timeout_is_not_reported(trace: Recording, armed: Int) {
+  spec events = trace.events
+
+  require 0 <= armed < events.size, events[armed].action is :arm(_)
+  require every at in 0..events.size { not names_firing(events, armed, at) }
+  require not has_expired(events, armed, events.size - 1)
+
+  claim every found in find_violations(trace) { not events[armed].arms(found.timeout) }
+
+  prove rules.fault_at(events, armed) is none
+}
+
 // Whether T ticks have elapsed or N completions have arrived, once the event at `at` has happened.
 spec fn has_expired(events: [Event], armed: Int, at: Int) -> Bool {
   0 <= armed <= at < events.size
     and events[armed].action is :arm(request)
     and (events[at].tick - events[armed].tick >= request.ticks
       or 0 < request.completions <= events[armed..=at].count(other => other.action is :complete))
+}
+
+spec fn is_overdue(events: [Event], armed: Int, at: Int) -> Bool {
+  0 <= armed <= at < events.size
+    and events[armed].action is :arm(request)
+    and events[at].tick - events[armed].tick > request.ticks
+}
+
+// Whether the event at `at` fires that timeout's name, even if it's above the arming.
+spec fn names_firing(events: [Event], armed: Int, at: Int) -> Bool {
+  0 <= armed < events.size
+    and 0 <= at < events.size
+    and events[at].action is :fire(name)
+    and events[armed].arms(name)
 }
 
 spec fn fires(events: [Event], armed: Int, at: Int) -> Bool {
@@ -110,6 +209,12 @@ proof fn due_by_expiry(events: [Event], armed: Int, at: Int) {
   require recording.is_valid(events), has_expired(events, armed, at)
 
   claim rules.due_tick(events, armed) <= events[at].tick
+}
+
+proof fn timely_cancel_is_before_expiry(events: [Event], armed: Int, at: Int) {
+  require rules.is_timely_cancel(events, armed, at)
+
+  claim cancels(events, armed, at) and not has_expired(events, armed, at)
 }
 
 proof fn nth_completion_arrives(events: [Event], n: Int) {
