@@ -9,6 +9,7 @@ must only panic explicitly
 import grants
 import io
 import printf
+import system
 import ./recording
 import ./replay
 
@@ -62,6 +63,20 @@ pub fn check_folder(folder: grants.Readable) -> Report fails NoTraces | io.Error
 }
 
 fn check_file(folder: grants.Readable, file: Str) -> List<Problem> fails io.Error {
+  claim grants.Readable.read_text.calls.size == 1
+  claim before grants.Readable.read_text(_, name, max_bytes) {
+    name == file and max_bytes == system.no_limit
+  }
+
+  claim every grants.Readable.read_text returned text { succeeds and result == check_text(text) }
+  claim every grants.Readable.read_text failed e {
+    if succeeds {
+      result == [:unreadable(e)] and e.reason is not :canceled
+    } else {
+      e.reason is :canceled | :busy
+    }
+  }
+
   text = folder.read_text(file) catch e {
     // A cancel says nothing about this trace, and would fail all the later reads too.
     if e.reason is :canceled { fail e }
@@ -76,6 +91,11 @@ fn check_file(folder: grants.Readable, file: Str) -> List<Problem> fails io.Erro
 }
 
 fn check_text(text: Str) -> List<Problem> {
+  claim if recording.parse(text) fails bad_line { result == [:rejected(bad_line)] }
+  claim if recording.parse(text) returns trace {
+    result == replay.find_violations(trace).map(violation => Problem.violation(violation))
+  }
+
   trace = recording.parse(text) catch bad_line { return [:rejected(bad_line)] }
   replay.find_violations(trace).map(violation => :violation(violation))
 }
