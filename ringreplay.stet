@@ -49,13 +49,52 @@ Finding is Shown {
 // Replays every file in the folder and below it. Fails with an io.Error if a folder can't be
 // listed, or the task is canceled.
 pub fn check_folder(folder: grants.Readable) -> Report fails NoTraces | io.Error uses files.read {
+  // Every file that's listed is checked once, in order, and all of its problems are reported.
+  claim grants.Readable.walk.calls.size == 1
+  claim before check_file(_, file) {
+    last grants.Readable.walk returned entries
+      and file_names(entries).get(check_file.calls.size) == file
+  }
+
+  claim if succeeds {
+    last grants.Readable.walk returned entries
+      and check_file.calls.size == result.trace_count == file_names(entries).size
+      and result.trace_count > 0
+      and result.findings == findings_so_far(file_names(entries))
+  }
+
+  // No failure is swallowed, and none is made up.
+  claim (fails io.Error) == (grants.Readable.walk failed _ or check_file failed _)
+  claim if fails NoTraces(_) {
+    last grants.Readable.walk returned entries and file_names(entries).is_empty()
+  }
+
+  // The harm: nothing that's wrong with a trace that was read is missing from the report.
+  claim if succeeds { has_all_that_was_read(result.findings) }
+
   traces = folder.walk(_ => true).filter(entry => entry.stat.kind != :folder)
   if traces.is_empty() { fail NoTraces {} }
 
   var findings = List<Finding>()
-  for entry in traces {
-    for problem in check_file(folder, entry.name) {
+  for at, entry in traces {
+    invariant check_file.calls.size == at and check_file never failed
+    invariant findings == findings_so_far(traces.map(trace => trace.name))
+    invariant has_all_that_was_read(findings)
+
+    problems = check_file(folder, entry.name)
+    spec earlier = findings
+    for done, problem in problems {
+      invariant findings == earlier + findings_in(entry.name, problems[..done])
+
       findings.push(Finding { file: entry.name, problem })
+    }
+
+    prove has_all(findings, entry.name, problems)
+    proof adding_loses_nothing(earlier, findings_in(entry.name, problems))
+    prove every grants.Readable.read_text(_, file) returned text {
+      if check_text(text) returns found {
+        has_all(earlier, file, found) or file == entry.name and found == problems
+      }
     }
   }
 
@@ -63,17 +102,22 @@ pub fn check_folder(folder: grants.Readable) -> Report fails NoTraces | io.Error
 }
 
 fn check_file(folder: grants.Readable, file: Str) -> List<Problem> fails io.Error {
+  // The whole file is read once, and its problems are those of its text.
   claim grants.Readable.read_text.calls.size == 1
   claim before grants.Readable.read_text(_, name, max_bytes) {
     name == file and max_bytes == system.no_limit
   }
 
-  claim every grants.Readable.read_text returned text { succeeds and result == check_text(text) }
+  claim every grants.Readable.read_text(_, name) returned text {
+    name == file and succeeds and result == check_text(text)
+  }
+
+  // A file that can't be read is a problem, and only stops the check if the others would fail too.
   claim every grants.Readable.read_text failed e {
-    if succeeds {
-      result == [:unreadable(e)] and e.reason is not :canceled
+    if e.reason is :canceled or e.reason is :busy and grants.Readable.list_names failed _ {
+      fails
     } else {
-      e.reason is :canceled | :busy
+      succeeds and result == [:unreadable(e)]
     }
   }
 
@@ -119,5 +163,46 @@ fn describe_flaw(flaw: Flaw) -> Text {
     :malformed => "this line isn't a well-formed event"
     :ticks_go_backwards(from, to) => "ticks go backwards, from {from} to {to}"
     :name_reused(name) => "timeout {name} has already been armed"
+  }
+}
+
+// The claims on `check_folder` are written in these terms.
+
+spec fn file_names(entries: [io.Entry]) -> [Text] {
+  entries.filter(entry => entry.stat.kind is not :folder).map(entry => entry.name)
+}
+
+spec fn findings_in(file: Text, problems: [Problem]) -> [Finding] {
+  problems.map(problem => Finding { file, problem })
+}
+
+// What the calls of `check_file` have returned, each under the name of its file.
+spec fn findings_so_far(files: [Text]) -> [Finding] {
+  gathered(files, check_file.calls.map(call => call.result else []))
+}
+
+spec fn gathered(files: [Text], results: [List<Problem>]) -> [Finding] {
+  problems = results.last() else return []
+  file = files.get(results.size - 1) else return []
+  gathered(files, results[..results.size - 1]) + findings_in(file, problems)
+}
+
+spec fn has_all_that_was_read(findings: [Finding]) -> Bool {
+  every grants.Readable.read_text(_, file) returned text {
+    if check_text(text) returns problems { has_all(findings, file, problems) }
+  }
+}
+
+spec fn has_all(findings: [Finding], file: Str, problems: [Problem]) -> Bool {
+  opaque
+
+  every problem in problems {
+    any finding in findings { finding.file == file and finding.problem == problem }
+  }
+}
+
+proof fn adding_loses_nothing(findings: [Finding], more: [Finding]) {
+  claim every file: Text, problems: List<Problem> {
+    if has_all(findings, file, problems) { has_all(findings + more, file, problems) }
   }
 }

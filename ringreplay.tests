@@ -42,6 +42,13 @@ test "every file is replayed by itself, whatever its name or depth, in the order
     == [late_in(".hidden"), late_in("a.log"), late_in("nightly/deep/b.trace"), late_in("z")]
 }
 
+test "thousands of findings all reach the report, and don't crowd out a later file's" {
+  put("a", "0 fire ghost\n".repeat(2_000))
+  put("b", late)
+  findings = check().findings
+  expect findings.size == 2_001 and findings.last() == late_in("b")
+}
+
 test "a rejected trace has just its rejection, and doesn't hide the others" {
   put("a", "{late}4 tick\n")
   put("b", late)
