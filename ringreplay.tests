@@ -42,6 +42,17 @@ test "every file is replayed by itself, whatever its name or depth, in the order
     == [late_in(".hidden"), late_in("a.log"), late_in("nightly/deep/b.trace"), late_in("z")]
 }
 
+test "no subfolder is passed over, whatever its name or depth" {
+  folder = each(".git", "tmp", "old runs", "n".repeat(255), "d/".repeat(100) + "d")
+  put("{folder}/a", late)
+  expect check() == Report { trace_count: 1, findings: [late_in("{folder}/a")] }
+}
+
+test "findings are sorted by their files' whole paths" {
+  for file in ["a0", "a/x", "a.log", "a-b/y", "B"] { put(file, late) }
+  expect check().findings.map(finding => finding.file) == ["B", "a-b/y", "a.log", "a/x", "a0"]
+}
+
 test "thousands of findings all reach the report, and don't crowd out a later file's" {
   put("a", "0 fire ghost\n".repeat(2_000))
   put("b", late)
@@ -60,6 +71,35 @@ test "a file that isn't text is a finding, and doesn't hide the others" {
   put("a", [0xff, 0xfe])
   put("b", late)
   expect check().findings == [unreadable("a", :not_utf8), late_in("b")]
+}
+
+test "a file that's denied is a finding, and doesn't hide the others" {
+  put("a", good)
+  put("b", late)
+  Fs.read.answer_next(:failed(:denied))
+  expect check().findings == [unreadable("a", :denied), late_in("b")]
+}
+
+test "a subfolder that can't be listed fails the call" {
+  put("a", good)
+  put("nightly/b", late)
+  Fs.denied.push("nightly")
+  expect check() fails io.Error { reason: :denied, .. }
+}
+
+test "with a handle on a few files, only those are read, and one that's too large is a finding" {
+  put("a", good)
+  put("b", late)
+  put("c", late)
+  expect check_folder(grants.readable_files(".", ["a", "b"], late.size))
+    == Report { trace_count: 2, findings: [unreadable("a", :too_large), late_in("b")] }
+}
+
+test "a link to a folder or to nothing is a finding" {
+  put("runs/a", good)
+  file_details.make_symlink("runs", "latest")
+  file_details.make_symlink("gone", "lost")
+  expect check().findings == [unreadable("latest", :is_folder), unreadable("lost", :missing)]
 }
 
 test "a link is followed only inside the folder" {
@@ -82,6 +122,16 @@ test "whatever the disk does, a bad trace never passes" {
   put("b", late)
   report = simulate(() => check()) catch _ { return }
   expect report.findings.map(finding => finding.file) == ["a", "b"]
+}
+
+test "whatever the disk does, a trace in a subfolder is judged rightly or called unreadable" {
+  files: List<Text> = ["a", "nightly/b", "nightly/deep/c"]
+  for file in files { put(file, late) }
+  report = simulate(() => check()) catch io.Error(_) { return }
+  expect report.findings.map(finding => finding.file) == files
+  for finding in report.findings {
+    expect finding == late_in(finding.file) or finding.problem is :unreadable(_)
+  }
 }
 
 test "a cancel fails the call, and isn't blamed on a trace" {

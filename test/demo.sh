@@ -1,5 +1,5 @@
 #!/bin/sh
-# Runs the built demo on real folders: the sample traces, odd files, and a trace of a million lines.
+# Runs the built demo on real folders: the sample traces, odd files, and large inputs.
 set -e
 
 work=$(mktemp -d)
@@ -56,3 +56,17 @@ expect "$work/large" 1 <<'END'
 a.trace:1000000: timeout t0 fired on tick 250000, but was due on tick 249999
 1 finding in 1 trace
 END
+
+# Every finding is printed, however many files there are and however many findings each has.
+mkdir "$work/many"
+awk -v folder="$work/many" 'BEGIN {
+  for (i = 1000; i < 4000; i++) {
+    for (line = 1; line <= (i == 1000 ? 100000 : 1); line++) {
+      print line, "fire t" > (folder "/" i)
+      print i ":" line ": timeout t fired on tick " line ", but hadn\047t been armed"
+    }
+    close(folder "/" i)
+  }
+  print "102,999 findings in 3,000 traces"
+}' > "$work/many.expected"
+expect "$work/many" 1 < "$work/many.expected"
