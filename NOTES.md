@@ -28,4 +28,4 @@ SPEC.md gives no file format, so README.md defines one. It also leaves these cas
 - Hidden files are traces too, and an empty file is a clean trace.
 - A link to a file is followed if it stays inside the folder. Any other link, and a pipe or a device, is reported as unreadable.
 - If the caller's task is canceled or runs out of time before the last trace has been read, the call fails, and doesn't return part of a report.
-- In a printed finding, a control character in a name is replaced by U+FFFD.
+- In a printed finding, a control character in a name is replaced by U+FFFD. In the name of an unreadable file it's escaped instead, as in `\u{a}`.

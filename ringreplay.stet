@@ -38,6 +38,8 @@ NoTraces is Shown {
 Finding is Shown {
   fn text(self) -> Text {
     // Names come from the folder, and mustn't be able to start a line or control a terminal.
+    claim every byte in result.bytes { byte >= ' ' and byte != 127 }
+
     printf.replace_control_chars(match @problem {
       :violation(violation) => "{@file}:{violation.line}: {describe_violation(violation)}"
       :rejected(bad) => "{@file}:{bad.line}: trace rejected: {describe_flaw(bad.flaw)}"

@@ -199,9 +199,47 @@ test "a trace that couldn't be checked prints with the reason" {
   ]
 }
 
+// A line of a very long trace, and ticks that are too large for an Int.
+const far_line = 9_876_543_210
+const last_tick: u64 = 18_446_744_073_709_551_615
+const last_due: i128 = 36_893_488_147_419_103_230
+
+const long_name = "n".repeat(5_000)
+
+fn message_for(problem: Problem) -> Text { "{Finding { file: long_name, problem }}" }
+
+test "a violation prints long names and large numbers in full" {
+  fired = "fired on tick 18446744073709551615"
+  (fault, what) = each(
+    (Fault.fired_early(last_due), "{fired}, but wasn't due until tick 36893488147419103230"),
+    (:fired_late(last_tick - 1), "{fired}, but was due on tick 18446744073709551614"),
+    (:never_fired(last_tick), "never fired, but was due on tick 18446744073709551615"),
+    (:fired_again(far_line - 1), "{fired}, but had already fired at line 9876543209"),
+    (:fired_after_cancel(far_line - 1), "{fired}, but was canceled at line 9876543209"),
+    (:never_armed, "{fired}, but hadn't been armed"),
+  )
+
+  violation = Violation { line: far_line, tick: last_tick, timeout: long_name, fault }
+  expect message_for(:violation(violation)) == "{long_name}:9876543210: timeout {long_name} {what}"
+}
+
+test "a rejection prints long names and large numbers in full" {
+  start = "{long_name}:9876543210: trace rejected:"
+  backwards = BadLine { line: far_line, flaw: :ticks_go_backwards(last_tick, last_tick - 1) }
+  expect message_for(:rejected(backwards))
+    == "{start} ticks go backwards, from 18446744073709551615 to 18446744073709551614"
+
+  reused = BadLine { line: far_line, flaw: :name_reused(long_name) }
+  expect message_for(:rejected(reused)) == "{start} timeout {long_name} has already been armed"
+}
+
 test "a name can't put control characters in a message" {
   put("a\nb", "0 fire \u{1b}[2J\n")
-  expect messages() == ["a\u{fffd}b:1: timeout \u{fffd}[2J fired on tick 0, but hadn't been armed"]
+  put("c\nd", [0xff])
+  expect messages() == [
+    "a\u{fffd}b:1: timeout \u{fffd}[2J fired on tick 0, but hadn't been armed",
+    `c\u{a}d: it isn't UTF-8 text`,
+  ]
 }
 
 expect "{NoTraces {}}" == "the folder has no traces"
