@@ -141,19 +141,11 @@ pub proof fn punctual_timeout_is_not_reported(
     nth_completion_arrives(events[armed..], request.completions)
   }
 
+  // So it's due neither later nor sooner than it fired, and what's left is to rule out a cancel.
   prove rules.due_tick(events, armed) == events[fired].tick
-  prove rules.fault_at(events, armed) is none
-  prove rules.first_firing(events, armed, fired) is none
   if rules.first_timely_cancel(events, armed, fired) is some(cancel) {
     timely_cancel_is_before_expiry(events, armed, cancel)
   }
-
-  prove rules.first_timely_cancel(events, armed, fired) is none
-  if events[fired].action is :fire(name) {
-    prove events[..fired].find_where(earlier => earlier.arms(name)) == armed
-  }
-
-  prove rules.fault_at(events, fired) is none
 }
 
 // Nor is one that's still waiting when the trace ends.

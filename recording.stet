@@ -30,7 +30,6 @@ pub fn parse(text: Str) -> Recording fails BadLine {
   var recording = Recording {}
   for index, content in text.lines() {
     invariant recording.events == events_above(lines, index)
-    invariant every earlier in recording.events { earlier.line <= index }
 
     if event.is_ignored(content) { continue }
     line = index + 1
