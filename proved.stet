@@ -1,5 +1,9 @@
 // What must never happen to a user, proved of the real replay. These laws are stated without
 // rules.stet, so they would catch a mistake in it. This file is only here for its proofs.
+
+// The same line in ringreplay.stet doesn't cover this file, which it doesn't import.
+must be proved
+
 import ./event { Event }
 import ./recording { Recording }
 import ./replay { find_violations }
