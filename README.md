@@ -15,13 +15,13 @@ fn main() -> u8 {
 }
 ```
 
-Every file in the folder and below it is replayed as a trace of its own. All is well exactly when `findings` is empty. The call fails if the folder has no files, or it or a subfolder can't be listed. Each finding has a `file` and a `problem`:
+Every file in the folder and below it is replayed as a trace of its own. All is well exactly when `findings` is empty. The call fails if the folder has no files, if it or a subfolder can't be listed, or if a cancel or your deadline interrupts the reading. Each finding has a `file` and a `problem`:
 
 | Problem | Meaning |
 |-|-|
 | `:violation(v)` | A timeout misbehaved. `v` has the `line`, the `tick`, the `timeout`'s name and a `fault` (below). |
 | `:rejected(bad)` | The trace wasn't replayed. `bad` has its first bad `line`, and a `flaw`: `:malformed`, `:ticks_go_backwards(from, to)` or `:name_reused(name)`. |
-| `:unreadable(error)` | The file couldn't be read as UTF-8 text. |
+| `:unreadable(error)` | The file couldn't be read, or isn't UTF-8 text. |
 
 To try it, build the demo and run it on the sample traces:
 
@@ -63,13 +63,27 @@ A timeout is *due* on the earlier of the tick of the Nth completion after its ar
 NOTES.md says how ties are settled.
 
 ## What's proved
-For the events of any trace that's accepted:
-- The replay finds exactly the faults in the table above, each once, in the order of their lines, and with the right line, tick, name and due tick. So a timeout that behaved is never reported (replay.stet, against the definitions in rules.stet).
-- A timeout that fires twice, fires early or late, or never fires although its deadline was reached with no cancel in time, is always reported. One that's canceled in time is never reported for failing to fire (proved.stet, which is stated without those definitions).
+The proofs run from the folder's listing and each file's text to the report that you get. They take Stet's own library as given, including how it splits text into lines and words.
 
-For any text, given what each single line says:
-- It's rejected exactly when a line is malformed, has a tick that goes backwards or arms a name again, and then at the first such line. Otherwise every event is kept, in the order of its line (recording.stet).
+**The report** (ringreplay.stet). Every file that's listed is read once, whole. The report has exactly each file's violations, or its rejection, or the reason that it couldn't be read, under that file's name and in the listing's order, however many there are. The call fails only if the folder has no files, a listing fails or a read is canceled.
 
-No index or sum in the package's own code can go out of range, and the compiler checks that the package can only read files.
+**A line** (event.stet, against the definitions in syntax.stet). It's skipped exactly when it's blank or a comment. Any other line is read as the event that it spells, with its numbers and its timeout's name in full, and is malformed exactly when it spells none.
 
-These are only tested: reading a line's words and numbers, telling comments from events, finding and reading the folder's files, gathering each trace's results into the report, and the wording of messages. The replay is also compared with an independent model, on generated traces.
+**A trace** (recording.stet). It's rejected exactly when a line is malformed, has a tick that goes backwards or arms a name again, and then at the first such line. The rejection has the right flaw: `from` is the tick of the event above, `to` is the line's own, and a reused name is the one that the line arms. Otherwise every event is kept, in the order of its line.
+
+**The replay** (replay.stet, against the definitions in rules.stet). It finds exactly the faults in the table above, each once, in the order of their lines, and with the right line, tick, name and due tick.
+
+**Laws of the replay** (proved.stet). These are stated without rules.stet, so that a mistake which it shared with the replay couldn't break them unnoticed.
+- A timeout is always reported if it fires twice, early, late, with no arming above or after a cancel in time, or if it never fires although its deadline was reached with no cancel in time.
+- It's never reported if it fires just once, on its due tick, with no cancel in time above that, or if it hasn't fired and isn't yet due when the trace ends.
+- One that's canceled in time is never reported for failing to fire.
+
+A printed finding has no ASCII control character, so it's always one line. No index or sum in the package's own code can go out of range, and the compiler checks that the package can only read files.
+
+## What's only tested
+- That the listing has every file in every subfolder, sorted by path, and what happens to links, pipes and failing disks. Stet's `grants` keeps reads inside the folder, by a check at run time.
+- That a deadline which passes during a read fails the call, and isn't blamed on the trace.
+- The wording of a printed finding, and the names and numbers in it.
+- That a trace of a million lines, and a folder with 100,000 findings, are handled. Speed and memory were only measured by hand.
+
+The replay is also compared with an independent model, on generated traces.
