@@ -134,6 +134,39 @@ test "whatever the disk does, a trace in a subfolder is judged rightly or called
   }
 }
 
+// A disk on which someone else renames a file or a folder, during one of the listings.
+type RenamingDisk { from: Text, to: Text, listings_before: Int }
+
+RenamingDisk is Fs {
+  fn list_with_stat(edit self, at: system.At) -> Fs.list_with_stat {
+    listed = Fs.list_with_stat(at)
+    @listings_before -= 1
+    if @listings_before != -1 { return listed }
+    grants.writable(".").rename(@from, @to) catch _ {
+      panic("the test renames something that's there")
+    }
+
+    // A real listing reads the names first, and leaves out one that has gone when it looks again.
+    :ok(entries) = listed else return listed
+    :ok(names_now) = Fs.list(at) else return listed
+    :ok(entries.filter(entry => names_now.has(entry.name)))
+  }
+
+  forward begin, read, write, list, stat_path, prefetch, mkdir, mkdir_above, rename, remove
+}
+
+fn check_while_renaming(from: Str, to: Str, listings_before: Int) -> Report {
+  with Fs = RenamingDisk { from, to, listings_before } { check_folder(grants.readable(".")) }
+}
+
+test "a trace or a subfolder that's renamed while it's being listed isn't passed over" {
+  (from, to, below) = each(("b.tmp", "b", ""), ("run.tmp", "run", "/b"))
+  put("a", good)
+  put("{from}{below}", late)
+  expect check_while_renaming(from, to, 0)
+    == Report { trace_count: 2, findings: [late_in("{to}{below}")] }
+}
+
 test "a cancel fails the call, and isn't blamed on a trace" {
   put("a", late)
   folder = grants.readable(".")
