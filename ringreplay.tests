@@ -167,6 +167,24 @@ test "a trace or a subfolder that's renamed while it's being listed isn't passed
     == Report { trace_count: 2, findings: [late_in("{to}{below}")] }
 }
 
+test "whatever is moved within the folder, and whenever, each trace is replayed or is a finding" {
+  files: List<Text> = ["a", "m/b", "m/deep/c", "z/d"]
+  from = each("a", "m", "m/b", "m/deep", "m/deep/c", "z", "z/d")
+  to = each("0", "zz", "m/0", "m/deep/0", "z/0")
+  if to.starts_with("{from}/") { return }
+
+  // Each trace fires a timeout that's named after it, and so is known wherever it ends up.
+  for file in files { put(file, "0 fire {file}") }
+  findings = check_while_renaming(from, to, each(0..8)).findings
+  for file in files {
+    replays = findings.count(finding => {
+      finding.problem is :violation(violation) and violation.timeout == file
+    })
+
+    expect replays == 1 or replays == 0 and findings.has(unreadable(file, :missing))
+  }
+}
+
 test "a cancel fails the call, and isn't blamed on a trace" {
   put("a", late)
   folder = grants.readable(".")
