@@ -65,7 +65,7 @@ NOTES.md says how ties are settled.
 ## What's proved
 The proofs run from the folder's listing and each file's text to the report that you get. They take Stet's own library as given, including how it splits text into lines and words.
 
-**The report** (ringreplay.stet). Every file that's listed is read once, whole. The report has exactly each file's violations, or its rejection, or the reason that it couldn't be read, under that file's name and in the listing's order, however many there are. The call fails only if the folder has no files, a listing fails or a read is canceled.
+**The report** (ringreplay.stet). Every file that's listed is read once, whole. The report has exactly each file's violations, or its rejection, or the reason that it couldn't be read, under that file's name and sorted by path, however many there are. The call fails only if the folder has no files, a listing fails or a read is canceled.
 
 **A line** (event.stet, against the definitions in syntax.stet). It's skipped exactly when it's blank or a comment. Any other line is read as the event that it spells, with its numbers and its timeout's name in full, and is malformed exactly when it spells none.
 
@@ -81,7 +81,7 @@ The proofs run from the folder's listing and each file's text to the report that
 A printed finding has no ASCII control character, so it's always one line. No index or sum in the package's own code can go out of range, and the compiler checks that the package can only read files.
 
 ## What's only tested
-- That the listing has every file in every subfolder, sorted by path, and what happens to links, pipes and failing disks. Stet's `grants` keeps reads inside the folder, by a check at run time.
+- That the listing has every file in every subfolder, even if one is renamed meanwhile, and what happens to links, pipes and failing disks. Stet's `grants` keeps reads inside the folder, by a check at run time.
 - That a deadline which passes during a read fails the call, and isn't blamed on the trace.
 - The wording of a printed finding, and the names and numbers in it.
 - That a trace of a million lines, and a folder with 100,000 findings, are handled. Speed and memory were only measured by hand.

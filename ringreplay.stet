@@ -52,55 +52,85 @@ Finding is Shown {
 // listed, or the task is canceled.
 pub fn check_folder(folder: grants.Readable) -> Report fails NoTraces | io.Error uses files.read {
   // Every file that's listed is checked once, in order, and all of its problems are reported.
-  claim grants.Readable.walk.calls.size == 1
+  claim list_files.calls.size == 1
   claim before check_file(_, file) {
-    last grants.Readable.walk returned entries
-      and file_names(entries).get(check_file.calls.size) == file
+    last list_files returned files and files.get(check_file.calls.size) == file
   }
 
   claim if succeeds {
-    last grants.Readable.walk returned entries
-      and check_file.calls.size == result.trace_count == file_names(entries).size
+    last list_files returned files
+      and check_file.calls.size == result.trace_count == files.size
       and result.trace_count > 0
-      and result.findings == findings_so_far(file_names(entries))
+      and result.findings == findings_so_far(files)
   }
 
   // No failure is swallowed, and none is made up.
   claim (fails io.Error) == (grants.Readable.walk failed _ or check_file failed _)
-  claim if fails NoTraces(_) {
-    last grants.Readable.walk returned entries and file_names(entries).is_empty()
-  }
+  claim if fails NoTraces(_) { last list_files returned files and files.is_empty() }
 
   // The harm: nothing that's wrong with a trace that was read is missing from the report.
   claim if succeeds { has_all_that_was_read(result.findings) }
 
-  traces = folder.walk(_ => true).filter(entry => entry.stat.kind != :folder)
+  traces = list_files(folder)
   if traces.is_empty() { fail NoTraces {} }
 
   var findings = List<Finding>()
-  for at, entry in traces {
+  for at, trace in traces {
     invariant check_file.calls.size == at and check_file never failed
-    invariant findings == findings_so_far(traces.map(trace => trace.name))
+    invariant findings == findings_so_far(traces)
     invariant has_all_that_was_read(findings)
 
-    problems = check_file(folder, entry.name)
+    problems = check_file(folder, trace)
     spec earlier = findings
     for done, problem in problems {
-      invariant findings == earlier + findings_in(entry.name, problems[..done])
+      invariant findings == earlier + findings_in(trace, problems[..done])
 
-      findings.push(Finding { file: entry.name, problem })
+      findings.push(Finding { file: trace, problem })
     }
 
-    prove has_all(findings, entry.name, problems)
-    proof adding_loses_nothing(earlier, findings_in(entry.name, problems))
+    prove has_all(findings, trace, problems)
+    proof adding_loses_nothing(earlier, findings_in(trace, problems))
     prove every grants.Readable.read_text(_, file) returned text {
       if check_text(text) returns found {
-        has_all(earlier, file, found) or file == entry.name and found == problems
+        has_all(earlier, file, found) or file == trace and found == problems
       }
     }
   }
 
   Report { trace_count: traces.size, findings }
+}
+
+// The paths of the files in the folder and below it.
+fn list_files(folder: grants.Readable) -> List<Text> fails io.Error {
+  // They're all the files that a walk saw and no others, each once, and sorted.
+  claim if succeeds {
+    every file: Text {
+      result.has(file)
+        == any grants.Readable.walk returned entries { file_names(entries).has(file) }
+    }
+  }
+
+  claim if succeeds {
+    every at in 1..result.size { result[at - 1] < result[at] }
+  }
+
+  claim fails == grants.Readable.walk failed _
+
+  // A walk silently leaves out what's renamed under it, but one rename can't hide a file from two.
+  var files = walk_files(folder) + walk_files(folder)
+  files.sort()
+  files.dedup()
+  files
+}
+
+fn walk_files(folder: grants.Readable) -> List<Text> fails io.Error {
+  claim grants.Readable.walk.calls.size == 1
+  claim fails == grants.Readable.walk failed _
+  claim if succeeds {
+    last grants.Readable.walk returned entries and result == file_names(entries)
+  }
+
+  folder.walk(_ => true).filter(entry => entry.stat.kind != :folder).map(entry => entry.name)
 }
 
 fn check_file(folder: grants.Readable, file: Str) -> List<Problem> fails io.Error {
@@ -168,7 +198,7 @@ fn describe_flaw(flaw: Flaw) -> Text {
   }
 }
 
-// The claims on `check_folder` are written in these terms.
+// The claims above are written in these terms.
 
 spec fn file_names(entries: [io.Entry]) -> [Text] {
   entries.filter(entry => entry.stat.kind is not :folder).map(entry => entry.name)
