@@ -40,6 +40,16 @@ pipe: it's a pipe, a socket or a device that can't be used here
 2 findings in 3 traces
 END
 
+# A file that's too large for memory mustn't stop the check. This one takes up no space on the disk.
+mkdir "$work/crashed"
+truncate -s 1T "$work/crashed/core"
+echo "0 fire ghost" > "$work/crashed/run.trace"
+expect "$work/crashed" 1 <<'END'
+core: it's too large for max_trace_bytes, or for the handle's own limit
+run.trace:1: timeout ghost fired on tick 0, but hadn't been armed
+2 findings in 2 traces
+END
+
 # All the timeouts are pending at once and wait for the last completion, so a replay that visited
 # each of them at each completion would take minutes.
 mkdir "$work/large"
