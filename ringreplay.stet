@@ -48,9 +48,24 @@ Finding is Shown {
   }
 }
 
-// Replays every file in the folder and below it. Fails with an io.Error if a folder can't be
-// listed, or the task is canceled.
-pub fn check_folder(folder: grants.Readable) -> Report fails NoTraces | io.Error uses files.read {
+// A typical trace takes four times its size in memory, so this needs about 4 GiB.
+pub const default_max_trace_bytes: Size = 1 << 30
+
+// Replays every file in the folder and below it. One that's larger than `max_trace_bytes` is
+// reported as unreadable, since running out of memory would end the caller's program. Fails with an
+// io.Error if a folder can't be listed, or the task is canceled.
+pub fn check_folder(
+  folder: grants.Readable,
+  max_trace_bytes: Size = default_max_trace_bytes,
+) -> Report fails NoTraces | io.Error uses files.read {
+  // However a file is reached, it's read under the caller's limit, and under no lower one.
+  claim before grants.Readable.read_text(_, _, max_bytes) { max_bytes == max_trace_bytes }
+  claim never uses files except [
+    grants.Readable.walk,
+    grants.Readable.list_names,
+    grants.Readable.read_text,
+  ]
+
   // Every file that's listed is checked once, in order, and all of its problems are reported.
   claim list_files.calls.size == 1
   claim before check_file(_, file) {
