@@ -8,6 +8,7 @@ SPEC.md gives no file format, so README.md defines one. It also leaves these cas
 - **May a firing be recorded above the Nth completion, on the same tick?** Yes. The spec makes the firing point a tick, so only ticks are compared.
 - **What does N = 0 mean?** There's no 0th completion, so only T counts, as in io_uring.
 - **May a trace use a timeout's name again?** No, the trace is rejected at that line. Otherwise a second firing of the old timeout could pass for the first firing of the new one.
+- **How large may a trace be?** 1 GiB, unless the caller gives another `max_trace_bytes`. A larger file is reported as unreadable. With no limit, one stray file could use up the memory and end the caller's program.
 
 ## Rules that must always hold
 1. A timeout is due on the earlier of two ticks: that of the Nth completion after its arming, and its arming tick plus T. If it fires on any other tick, I'm told, with the file and the line.

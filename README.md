@@ -21,7 +21,7 @@ Every file in the folder and below it is replayed as a trace of its own. All is 
 |-|-|
 | `:violation(v)` | A timeout misbehaved. `v` has the `line`, the `tick`, the `timeout`'s name and a `fault` (below). |
 | `:rejected(bad)` | The trace wasn't replayed. `bad` has its first bad `line`, and a `flaw`: `:malformed`, `:ticks_go_backwards(from, to)` or `:name_reused(name)`. |
-| `:unreadable(error)` | The file couldn't be read, or isn't UTF-8 text. |
+| `:unreadable(error)` | The file couldn't be read, is too large (below), or isn't UTF-8 text. |
 
 To try it, build the demo and run it on the sample traces:
 
@@ -33,7 +33,7 @@ To try it, build the demo and run it on the sample traces:
     clock-skew.trace:3: trace rejected: ticks go backwards, from 7 to 6
     4 findings in 3 traces
 
-One trace is held in memory at a time. One of 8 million lines (250 MB) took about 2 seconds and 1 GB.
+One trace is held in memory at a time. One of 8 million lines (250 MB) took about 2 seconds and 1 GB. So that a stray core dump can't use up your memory, a file of over 1 GiB is reported as unreadable. To change that limit, write `check_folder(folder, max_trace_bytes: 4 << 30)`. A file within the limit can still be too much for a small machine, and then your program ends.
 
 ## Traces
 A trace has one event on each line, which begins with its tick. Blank lines, and lines that begin with `#`, are skipped.
@@ -65,7 +65,7 @@ NOTES.md says how ties are settled.
 ## What's proved
 The proofs run from the folder's listing and each file's text to the report that you get. They take Stet's own library as given, including how it splits text into lines and words.
 
-**The report** (ringreplay.stet). Every file that's listed is read once, whole. The report has exactly each file's violations, or its rejection, or the reason that it couldn't be read, under that file's name and sorted by path, however many there are. The call fails only if the folder has no files, a listing fails or a read is canceled.
+**The report** (ringreplay.stet). Every file that's listed is read once, whole, with your `max_trace_bytes` as the limit. The report has exactly each file's violations, or its rejection, or the reason that it couldn't be read, under that file's name and sorted by path, however many there are. The call fails only if the folder has no files, a listing fails or a read is canceled.
 
 **A line** (event.stet, against the definitions in syntax.stet). It's skipped exactly when it's blank or a comment. Any other line is read as the event that it spells, with its numbers and its timeout's name in full, and is malformed exactly when it spells none.
 
@@ -84,6 +84,6 @@ A printed finding has no ASCII control character, so it's always one line. No in
 - That the listing has every file in every subfolder, even if one is renamed meanwhile, and what happens to links, pipes and failing disks. Stet's `grants` keeps reads inside the folder, by a check at run time.
 - That a deadline which passes during a read fails the call, and isn't blamed on the trace.
 - The wording of a printed finding, and the names and numbers in it.
-- That a trace of a million lines, and a folder with 100,000 findings, are handled. Speed and memory were only measured by hand.
+- That a trace of a million lines, a folder with 100,000 findings, and a file that's too large for memory are handled. Speed and memory were only measured by hand.
 
 The replay is also compared with an independent model, on generated traces.

@@ -9,7 +9,6 @@ must only panic explicitly
 import grants
 import io
 import printf
-import system
 import ./recording
 import ./replay
 
@@ -43,6 +42,8 @@ Finding is Shown {
     printf.replace_control_chars(match @problem {
       :violation(violation) => "{@file}:{violation.line}: {describe_violation(violation)}"
       :rejected(bad) => "{@file}:{bad.line}: trace rejected: {describe_flaw(bad.flaw)}"
+      :unreadable(error) if error.reason is :too_large =>
+        "{error.unquoted()} for max_trace_bytes, or for the handle's own limit"
       :unreadable(error) => error.unquoted()
     })
   }
@@ -95,7 +96,7 @@ pub fn check_folder(
     invariant findings == findings_so_far(traces)
     invariant has_all_that_was_read(findings)
 
-    problems = check_file(folder, trace)
+    problems = check_file(folder, trace, max_trace_bytes)
     spec earlier = findings
     for done, problem in problems {
       invariant findings == earlier + findings_in(trace, problems[..done])
@@ -148,12 +149,10 @@ fn walk_files(folder: grants.Readable) -> List<Text> fails io.Error {
   folder.walk(_ => true).filter(entry => entry.stat.kind != :folder).map(entry => entry.name)
 }
 
-fn check_file(folder: grants.Readable, file: Str) -> List<Problem> fails io.Error {
+fn check_file(folder: grants.Readable, file: Str, limit: Size) -> List<Problem> fails io.Error {
   // The whole file is read once, and its problems are those of its text.
   claim grants.Readable.read_text.calls.size == 1
-  claim before grants.Readable.read_text(_, name, max_bytes) {
-    name == file and max_bytes == system.no_limit
-  }
+  claim before grants.Readable.read_text(_, name, max_bytes) { name == file and max_bytes == limit }
 
   claim every grants.Readable.read_text(_, name) returned text {
     name == file and succeeds and result == check_text(text)
@@ -168,7 +167,7 @@ fn check_file(folder: grants.Readable, file: Str) -> List<Problem> fails io.Erro
     }
   }
 
-  text = folder.read_text(file) catch e {
+  text = folder.read_text(file, limit) catch e {
     // A cancel says nothing about this trace, and would fail all the later reads too.
     if e.reason is :canceled { fail e }
 

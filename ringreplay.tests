@@ -95,6 +95,13 @@ test "with a handle on a few files, only those are read, and one that's too larg
     == Report { trace_count: 2, findings: [unreadable("a", :too_large), late_in("b")] }
 }
 
+test "a file that's over the limit is a finding, and one that's just at it is replayed" {
+  put("a", "{late}\n")
+  put("b", late)
+  expect check_folder(grants.readable("."), max_trace_bytes: late.size).findings
+    == [unreadable("a", :too_large), late_in("b")]
+}
+
 test "a link to a folder or to nothing is a finding" {
   put("runs/a", good)
   file_details.make_symlink("runs", "latest")
@@ -190,7 +197,7 @@ test "a cancel fails the call, and isn't blamed on a trace" {
   folder = grants.readable(".")
   _ = tasks.within(1s, () => {
     _ = tasks.sleep(2s)
-    expect check_file(folder, "a") fails io.Error { reason: :canceled, .. }
+    expect check_file(folder, "a", late.size) fails io.Error { reason: :canceled, .. }
     expect check_folder(folder) fails io.Error { reason: :canceled, .. }
   })
 }
