@@ -291,6 +291,12 @@ test "a rejection prints long names and large numbers in full" {
   expect message_for(:rejected(reused)) == "{start} timeout {long_name} has already been armed"
 }
 
+test "an unreadable file prints its whole path, however long" {
+  file = "{"d".repeat(200)}/".repeat(5) + "run-7"
+  put(file, [0xff])
+  expect messages() == ["{file}: it isn't UTF-8 text"]
+}
+
 test "a name can't put control characters in a message" {
   put("a\nb", "0 fire \u{1b}[2J\n")
   put("c\nd", [0xff])
