@@ -39,6 +39,9 @@ Finding is Shown {
     // Names come from the folder, and mustn't be able to start a line or control a terminal.
     claim every byte in result.bytes { byte >= ' ' and byte != 127 }
 
+    // Whatever the problem, the line says which file it's in.
+    claim result.starts_with(printf.replace_control_chars(@file) + ":")
+
     printf.replace_control_chars(match @problem {
       :violation(violation) => "{@file}:{violation.line}: {describe_violation(violation)}"
       :rejected(bad) => "{@file}:{bad.line}: trace rejected: {describe_flaw(bad.flaw)}"
