@@ -30,4 +30,4 @@ SPEC.md gives no file format, so README.md defines one. It also leaves these cas
 - The folder is listed twice before any trace is read, and a file in either listing is a trace. So one that's renamed meanwhile is replayed, or is reported as missing under its old name, or both. One that's added later, or renamed during both listings, may be missed.
 - A link to a file is followed if it stays inside the folder. Any other link, and a pipe or a device, is reported as unreadable.
 - If the caller's task is canceled or runs out of time before the last trace has been read, the call fails, and doesn't return part of a report.
-- In a printed finding, a control character in a name is replaced by U+FFFD. In the name of an unreadable file it's escaped instead, as in `\u{a}`.
+- In a printed finding, a control character in a name is replaced by U+FFFD.

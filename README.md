@@ -78,12 +78,12 @@ The proofs run from the folder's listing and each file's text to the report that
 - It's never reported if it fires just once, on its due tick, with no cancel in time above that, or if it hasn't fired and isn't yet due when the trace ends.
 - One that's canceled in time is never reported for failing to fire.
 
-A printed finding has no ASCII control character, so it's always one line. No index or sum in the package's own code can go out of range, and the compiler checks that the package can only read files.
+A printed finding begins with its file's name, and has no ASCII control character, so it's always one line. No index or sum in the package's own code can go out of range, and the compiler checks that the package can only read files.
 
 ## What's only tested
 - That the listing has every file in every subfolder, even if one is renamed meanwhile, and what happens to links, pipes and failing disks. Stet's `grants` keeps reads inside the folder, by a check at run time.
 - That a deadline which passes during a read fails the call, and isn't blamed on the trace.
-- The wording of a printed finding, and the names and numbers in it.
+- The rest of a printed finding: its wording, its numbers and the timeout's name.
 - That a trace of a million lines, a folder with 100,000 findings, and a file that's too large for memory are handled. Speed and memory were only measured by hand.
 
 The replay is also compared with an independent model, on generated traces.

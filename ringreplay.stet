@@ -42,13 +42,15 @@ Finding is Shown {
     // Whatever the problem, the line says which file it's in.
     claim result.starts_with(printf.replace_control_chars(@file) + ":")
 
-    printf.replace_control_chars(match @problem {
-      :violation(violation) => "{@file}:{violation.line}: {describe_violation(violation)}"
-      :rejected(bad) => "{@file}:{bad.line}: trace rejected: {describe_flaw(bad.flaw)}"
+    rest = match @problem {
+      :violation(violation) => "{violation.line}: {describe_violation(violation)}"
+      :rejected(bad) => "{bad.line}: trace rejected: {describe_flaw(bad.flaw)}"
       :unreadable(error) if error.reason is :too_large =>
-        "{error.unquoted()} for max_trace_bytes, or for the handle's own limit"
-      :unreadable(error) => error.unquoted()
-    })
+        " it's too large for max_trace_bytes, or for the handle's own limit"
+      :unreadable(error) => " {error.reason}"
+    }
+
+    printf.replace_control_chars(@file) + ":" + printf.replace_control_chars(rest)
   }
 }
 

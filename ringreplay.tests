@@ -302,7 +302,7 @@ test "a name can't put control characters in a message" {
   put("c\nd", [0xff])
   expect messages() == [
     "a\u{fffd}b:1: timeout \u{fffd}[2J fired on tick 0, but hadn't been armed",
-    `c\u{a}d: it isn't UTF-8 text`,
+    "c\u{fffd}d: it isn't UTF-8 text",
   ]
 }
 
