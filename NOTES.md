@@ -8,9 +8,14 @@ SPEC.md gives no file format, so README.md defines one. It also leaves these cas
 - **May a firing be recorded above the Nth completion, on the same tick?** Yes. The spec makes the firing point a tick, so only ticks are compared.
 - **What does N = 0 mean?** There's no 0th completion, so only T counts, as in io_uring.
 - **May a trace use a timeout's name again?** No, the trace is rejected at that line. Otherwise a second firing of the old timeout could pass for the first firing of the new one.
+- **Does "always reported" hold in a trace that's rejected?** No, only the rejection is reported. So if a run fires a timeout twice and then crashes in the middle of a line, I'm told of that line alone. A byte that isn't UTF-8, even in a comment, does the same, with no line number. The alternative is to report what's certain above the bad line too.
+- **Is a file with no events a pass?** Yes. That goes for a trace that a crash left empty, a folder with only a `.gitkeep`, and a trace that reads as one long comment because its lines end with U+0085, U+2028 or a form feed. The alternative is to make each a finding.
+- **Should a subfolder that can't be listed stop the check?** It does: the call fails and names it, so a `lost+found` that I may not read leaves me with no findings for the other traces. The alternative is to make it a finding, which `grants.Readable.walk` has no option for.
 - **How large may a trace be?** 1 GiB, unless the caller gives another `max_trace_bytes`. A larger file is reported as unreadable. With no limit, one stray file could use up the memory and end the caller's program.
 
 ## Rules that must always hold
+Rules 1 to 4 are about a trace that can be read and isn't rejected.
+
 1. A timeout is due on the earlier of two ticks: that of the Nth completion after its arming, and its arming tick plus T. If it fires on any other tick, I'm told, with the file and the line.
 2. A timeout that fires twice is always reported.
 3. A timeout that never fires, although its deadline passed within the trace, is always reported.
@@ -24,10 +29,10 @@ SPEC.md gives no file format, so README.md defines one. It also leaves these cas
 - A timeout's firing or cancel isn't a completion for other timeouts.
 - A cancel does nothing if its timeout hasn't been armed, and it doesn't excuse a firing above it.
 - If a timeout fires early and the trace ends before its Nth completion, the due tick that's reported is its arming tick plus T.
-- A rejected trace has only its rejection reported, and none of the violations above that line.
 - A line ends with LF or CR LF. A comment with a CR in the middle is malformed, since it could hide events.
-- Hidden files are traces too, and an empty file is a clean trace.
+- Hidden files are traces too.
+- With a handle from `grants.readable_files`, a name that has no file isn't reported.
 - The folder is listed twice before any trace is read, and a file in either listing is a trace. So one that's renamed meanwhile is replayed, or is reported as missing under its old name, or both. One that's added later, or renamed during both listings, may be missed.
-- A link to a file is followed if it stays inside the folder. Any other link, and a pipe or a device, is reported as unreadable.
+- A link to a file is followed if it stays inside the folder all the way. Any other link, and a pipe or a device, is reported as unreadable.
 - If the caller's task is canceled or runs out of time before the last trace has been read, the call fails, and doesn't return part of a report.
 - In a printed finding, a control character in a name is replaced by U+FFFD.

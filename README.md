@@ -15,7 +15,7 @@ fn main() -> u8 {
 }
 ```
 
-Every file in the folder and below it is replayed as a trace of its own. All is well exactly when `findings` is empty. The call fails if the folder has no files, if it or a subfolder can't be listed, or if a cancel or your deadline interrupts the reading. Each finding has a `file` and a `problem`:
+Every file in the folder and below it is replayed as a trace of its own. All is well exactly when `findings` is empty, and a file with no events counts as clean. The call fails if the folder has no files, if it or a subfolder can't be listed, or if a cancel or your deadline interrupts the reading. Each finding has a `file` and a `problem`:
 
 | Problem | Meaning |
 |-|-|
@@ -73,7 +73,7 @@ The proofs run from the folder's listing and each file's text to the report that
 
 **The replay** (replay.stet, against the definitions in rules.stet). It finds exactly the faults in the table above, each once, in the order of their lines, and with the right line, tick, name and due tick.
 
-**Laws of the replay** (proved.stet). These are stated without rules.stet, so that a mistake which it shared with the replay couldn't break them unnoticed.
+**Laws of the replay** (proved.stet). These are stated without rules.stet, so that a mistake which it shared with the replay couldn't break them unnoticed. They're about a trace that's replayed: one that's rejected has only its rejection reported.
 - A timeout is always reported if it fires twice, early, late, with no arming above or after a cancel in time, or if it never fires although its deadline was reached with no cancel in time.
 - It's never reported if it fires just once, on its due tick, with no cancel in time above that, or if it hasn't fired and isn't yet due when the trace ends.
 - One that's canceled in time is never reported for failing to fire.
