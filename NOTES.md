@@ -1,17 +1,11 @@
 # Notes
 
 ## Open questions about the spec
-SPEC.md gives no file format, so README.md defines one. It also leaves these cases open. Each has the answer that the package uses today.
+Each has the answer that the package uses today.
 
-- **Has a deadline "passed" if the trace ends on that very tick?** Yes. A trace is taken to hold the whole of its last tick, so a timeout that's due then and hasn't fired is reported.
-- **Is a cancel on the deadline's own tick "before" it?** Not once T ticks have elapsed, so the timeout still has to fire. But a cancel on a line above the Nth completion is in time, even on the same tick.
-- **May a firing be recorded above the Nth completion, on the same tick?** Yes. The spec makes the firing point a tick, so only ticks are compared.
-- **What does N = 0 mean?** There's no 0th completion, so only T counts, as in io_uring.
-- **May a trace use a timeout's name again?** No, the trace is rejected at that line. Otherwise a second firing of the old timeout could pass for the first firing of the new one.
 - **Does "always reported" hold in a trace that's rejected?** No, only the rejection is reported. So if a run fires a timeout twice and then crashes in the middle of a line, I'm told of that line alone. A byte that isn't UTF-8, even in a comment, does the same, with no line number. The alternative is to report what's certain above the bad line too.
 - **Is a file with no events a pass?** Yes. That goes for a trace that a crash left empty, a folder with only a `.gitkeep`, and a trace that reads as one long comment because its lines end with U+0085, U+2028 or a form feed. The alternative is to make each a finding.
 - **Should a subfolder that can't be listed stop the check?** It does: the call fails and names it, so a `lost+found` that I may not read leaves me with no findings for the other traces. The alternative is to make it a finding, which `grants.Readable.walk` has no option for.
-- **How large may a trace be?** 1 GiB, unless the caller gives another `max_trace_bytes`. A larger file is reported as unreadable. With no limit, one stray file could use up the memory and end the caller's program.
 
 ## Rules that must always hold
 Rules 1 to 4 are about a trace that can be read and isn't rejected.
@@ -25,6 +19,12 @@ Rules 1 to 4 are about a trace that can be read and isn't rejected.
 7. My traces are only read, and nothing outside their folder is.
 
 ## Other rules
+- A trace holds the whole of its last tick, so a timeout that's due then and hasn't fired is reported.
+- A cancel is too late once T ticks have elapsed, so the timeout still has to fire. But a cancel on a line above the Nth completion is in time, even on the same tick.
+- A firing may be recorded above the Nth completion, on the same tick, since only ticks are compared.
+- With N = 0, only T counts, as in io_uring.
+- A trace that arms a name again is rejected at that line. Otherwise a second firing of the old timeout could pass for the first firing of the new one.
+- A file of over 1 GiB is reported as unreadable, unless the caller gives another `max_trace_bytes`.
 - Completions aren't matched with submissions. One with no submission still counts, and so does each of several for one submission.
 - A timeout's firing or cancel isn't a completion for other timeouts.
 - A cancel does nothing if its timeout hasn't been armed, and it doesn't excuse a firing above it.
