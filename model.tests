@@ -1,0 +1,107 @@
+// The model runs a ring forward, as a kernel would, and counts each timeout down until it's due.
+// With only three names and small numbers, steps often meet and ticks often tie.
+import ./replay { Fault, Violation }
+
+pub type Name = a | b | c
+pub type Few = Int where 0 <= it <= 3
+pub type Step = wait(Few) | submit | complete | arm(Name, Few, Few) | cancel(Name) | fire(Name)
+
+pub data ModelTimeout {
+  armed_line: Int,
+  armed_tick: Int,
+  expiry: Int,
+  completions_left: Int,
+  became_due: Int? = none,
+  cancel_line: Int? = none,
+  firings: List<(Int, Int)> = [],  // each one's line and tick
+}
+
+pub data Model {
+  now: Int = 0,
+  lines: List<Text> = [],
+  timeouts: Map<Name, ModelTimeout> = Map(),
+  found: List<Violation> = [],
+}
+
+fn Model.report(edit self, line: Int, tick: Int, name: Name, fault: Fault) {
+  @found.push(Violation { line, tick: u64(tick), timeout: name.name, fault })
+}
+
+fn Model.take_step(edit self, step: Step) {
+  line = @lines.size + 1
+  now = @now
+  match step {
+    :wait(ticks) => {
+      @now += ticks
+      @lines.push("{@now} tick")
+    }
+    :submit => @lines.push("{now} submit x")
+    :complete => {
+      @lines.push("{now} complete x")
+      for _, edit timeout in @timeouts {
+        timeout.completions_left -= 1
+        if timeout.completions_left == 0 and timeout.became_due is none { timeout.became_due = now }
+      }
+    }
+    :arm(name, completions, ticks) => if not @timeouts.has(name) {
+      @lines.push("{now} timeout {name.name} completions={completions} ticks={ticks}")
+      @timeouts[name] = ModelTimeout {
+        armed_line: line,
+        armed_tick: now,
+        expiry: now + ticks,
+        completions_left: completions,
+      }
+    }
+    :cancel(name) => {
+      @lines.push("{now} cancel {name.name}")
+      if edit @timeouts.get(name) is some(timeout) and timeout.became_due is none {
+        timeout.cancel_line = timeout.cancel_line else line
+      }
+    }
+    :fire(name) => {
+      @lines.push("{now} fire {name.name}")
+      if edit @timeouts.get(name) is some(timeout) {
+        timeout.firings.push((line, now))
+      } else {
+        @report(line, now, name, :never_armed)
+      }
+    }
+  }
+
+  for _, edit timeout in @timeouts {
+    if timeout.became_due is none and @now >= timeout.expiry { timeout.became_due = timeout.expiry }
+  }
+}
+
+fn Model.judge(edit self, name: Name, timeout: ModelTimeout) {
+  due = timeout.became_due else timeout.expiry
+  if timeout.firings.is_empty() {
+    if timeout.became_due is not none and timeout.cancel_line is none {
+      @report(timeout.armed_line, timeout.armed_tick, name, :never_fired(due))
+    }
+
+    return
+  }
+
+  (line, tick) = timeout.firings[0]
+  if timeout.cancel_line is some(cancel_line) and cancel_line < line {
+    @report(line, tick, name, :fired_after_cancel(cancel_line))
+  } else if tick < due {
+    @report(line, tick, name, :fired_early(due))
+  } else if tick > due {
+    @report(line, tick, name, :fired_late(due))
+  }
+
+  for (later_line, later_tick) in timeout.firings[1..] {
+    @report(later_line, later_tick, name, :fired_again(line))
+  }
+}
+
+// Afterward, `lines` is the trace and `found` is what's wrong with it.
+pub fn run(steps: [Step]) -> Model {
+  var model = Model {}
+  for step in steps { model.take_step(step) }
+  for name, timeout in copy model.timeouts { model.judge(name, timeout) }
+  model.found.sort_by(violation => violation.line)
+  model
+}
