@@ -244,6 +244,49 @@ test "each violation prints with its file and line" {
   ]
 }
 
+const fired_twice = "0 timeout a completions=0 ticks=5\n5 fire a\n6 fire a\n"
+const second_firing = "run:3: timeout a fired on tick 6, but had already fired at line 2"
+
+fn malformed_at(line: Int) -> Text {
+  "run:{line}: trace rejected: this line isn't a well-formed event"
+}
+
+test "a double firing above a bad line is reported, whatever the flaw" {
+  (bad_line, rejection) = each(
+    ("7 comp", malformed_at(4)),
+    ("4 tick", "run:4: trace rejected: ticks go backwards, from 6 to 4"),
+    (
+      "7 timeout a completions=0 ticks=5",
+      "run:4: trace rejected: timeout a has already been armed",
+    ),
+  )
+
+  put("run", "{fired_twice}{bad_line}")
+  expect messages() == [second_firing, rejection]
+}
+
+test "above a bad line, a lost timeout is reported only if it was due before the last good tick" {
+  text = """
+    0 timeout a completions=0 ticks=4
+    0 timeout b completions=0 ticks=5
+    5 tick
+    5 fi
+    9 fire ghost
+    """
+
+  put("run", text)
+  expect messages() == ["run:1: timeout a never fired, but was due on tick 4", malformed_at(4)]
+}
+
+test "above a bad line, an early firing is reported only if it's before the last good tick" {
+  early = "0 timeout a completions=1 ticks=10\n3 fire a\n"
+  put("run", "{early}3 comp")
+  expect messages() == [malformed_at(3)]
+  put("run", "{early}4 tick\n4 comp")
+  expect messages()
+    == ["run:2: timeout a fired on tick 3, but wasn't due until tick 10", malformed_at(4)]
+}
+
 test "a trace that couldn't be checked prints with the reason" {
   put("a", "5 tick\n4 tick\n")
   put("b", "5 tock\n")
