@@ -17,6 +17,7 @@ pub data ModelTimeout {
 }
 
 pub data Model {
+  is_cut_short: Bool,  // the run went on during the tick `now`, but that part of its trace is lost
   now: Int = 0,
   lines: List<Text> = [],
   timeouts: Map<Name, ModelTimeout> = Map(),
@@ -76,7 +77,8 @@ fn Model.take_step(edit self, step: Step) {
 fn Model.judge(edit self, name: Name, timeout: ModelTimeout) {
   due = timeout.became_due else timeout.expiry
   if timeout.firings.is_empty() {
-    if timeout.became_due is not none and timeout.cancel_line is none {
+    may_yet_fire = @is_cut_short and due == @now
+    if timeout.became_due is not none and timeout.cancel_line is none and not may_yet_fire {
       @report(timeout.armed_line, timeout.armed_tick, name, :never_fired(due))
     }
 
@@ -87,7 +89,8 @@ fn Model.judge(edit self, name: Name, timeout: ModelTimeout) {
   if timeout.cancel_line is some(cancel_line) and cancel_line < line {
     @report(line, tick, name, :fired_after_cancel(cancel_line))
   } else if tick < due {
-    @report(line, tick, name, :fired_early(due))
+    may_yet_be_due = @is_cut_short and tick == @now
+    if not may_yet_be_due { @report(line, tick, name, :fired_early(due)) }
   } else if tick > due {
     @report(line, tick, name, :fired_late(due))
   }
@@ -98,8 +101,8 @@ fn Model.judge(edit self, name: Name, timeout: ModelTimeout) {
 }
 
 // Afterward, `lines` is the trace and `found` is what's wrong with it.
-pub fn run(steps: [Step]) -> Model {
-  var model = Model {}
+pub fn run(steps: [Step], is_cut_short: Bool = false) -> Model {
+  var model = Model { is_cut_short }
   for step in steps { model.take_step(step) }
   for name, timeout in copy model.timeouts { model.judge(name, timeout) }
   model.found.sort_by(violation => violation.line)

@@ -1,6 +1,7 @@
 import file_details
 import system { FakeDisk }
 import tasks
+import ./model { Step }
 
 with Fs, Disk, FileInfo, FileControl = FakeDisk.new()
 
@@ -65,6 +66,35 @@ test "a rejected trace has just its rejection, and doesn't hide the others" {
   put("b", late)
   bad_line = BadLine { line: 3, flaw: :ticks_go_backwards(6, 4) }
   expect check().findings == [Finding { file: "a", problem: :rejected(bad_line) }, late_in("b")]
+}
+
+// Ends a run's trace with a bad line, and with more below it that mustn't count.
+fn expect_same_as_model_above(steps: [Step], bad_line: [u8], flaw: Flaw) {
+  ring = model.run(steps, is_cut_short: true)
+  above = ring.lines.map(line => "{line}\n").join("")
+  put("run", concat([above, bad_line, "\n{ring.now} fire a\n{ring.now + 9} fire ghost\n"]))
+  rejection = Problem.rejected(BadLine { line: ring.lines.size + 1, flaw })
+  expect check().findings.map(finding => finding.problem)
+    == ring.found.map(violation => Problem.violation(violation)) + [rejection]
+}
+
+test "generated traces with a bad line agree with a ring that's cut short" (steps: List<Step>) {
+  expect_same_as_model_above(steps, "99 fi", :malformed)
+
+  waited = steps + [Step.wait(1)]
+  expect_same_as_model_above(waited, "0 fire a", :ticks_go_backwards(u64(model.run(waited).now), 0))
+
+  armed = [Step.arm(:a, 1, 2)] + steps
+  expect_same_as_model_above(armed, "9999 timeout a completions=0 ticks=1", :name_reused("a"))
+}
+
+test "every four steps between an arming and a bad line agree with a ring that's cut short" {
+  choices: List<Step> = [:wait(1), :complete, :cancel(:a), :fire(:a)]
+  arming = Step.arm(:a, each(0..=2), each(0..=2))
+  for code in 0..choices.size.pow(4) {
+    later = List.filled_by(4, place => choices[code / choices.size.pow(place) % choices.size])
+    expect_same_as_model_above([arming] + later, "oops", :malformed)
+  }
 }
 
 test "a file that isn't text is a finding, and doesn't hide the others" {
