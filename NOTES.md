@@ -3,7 +3,6 @@
 ## Open questions about the spec
 Each has the answer that the package uses today.
 
-- **Does "always reported" hold in a trace that's rejected?** No, only the rejection is reported. So if a run fires a timeout twice and then crashes in the middle of a line, I'm told of that line alone. A byte that isn't UTF-8, even in a comment, does the same, with no line number. The alternative is to report what's certain above the bad line too.
 - **Is a file with no events a pass?** Yes. That goes for a trace that a crash left empty, a folder with only a `.gitkeep`, and a trace that reads as one long comment because its lines end with U+0085, U+2028 or a form feed. The alternative is to make each a finding.
 - **Should a subfolder that can't be listed stop the check?** It does: the call fails and names it, so a `lost+found` that I may not read leaves me with no findings for the other traces. The alternative is to make it a finding, which `grants.Readable.walk` has no option for.
 
@@ -17,9 +16,11 @@ Rules 1 to 4 are about a trace that can be read and isn't rejected.
 5. A trace whose ticks go backwards is rejected at that line, and is never reordered.
 6. No trace is passed over in silence, and a bad one doesn't hide what's wrong in the others.
 7. My traces are only read, and nothing outside their folder is.
+8. A timeout that fires twice above a trace's first bad line is always reported, and so is one that was due before the last good tick, never fired and wasn't canceled in time.
+9. No timeout is blamed for what the lost rest of the last good tick could have put right.
 
 ## Other rules
-- A trace holds the whole of its last tick, so a timeout that's due then and hasn't fired is reported.
+- A trace that isn't rejected holds the whole of its last tick, so a timeout that's due then and hasn't fired is reported.
 - A cancel is too late once T ticks have elapsed, so the timeout still has to fire. But a cancel on a line above the Nth completion is in time, even on the same tick.
 - A firing may be recorded above the Nth completion, on the same tick, since only ticks are compared.
 - With N = 0, only T counts, as in io_uring.
@@ -30,6 +31,7 @@ Rules 1 to 4 are about a trace that can be read and isn't rejected.
 - A cancel does nothing if its timeout hasn't been armed, and it doesn't excuse a firing above it.
 - If a timeout fires early and the trace ends before its Nth completion, the due tick that's reported is its arming tick plus T.
 - A line ends with LF or CR LF. A comment with a CR in the middle is malformed, since it could hide events.
+- A line that a crash cut short is taken as it stands if it's still well formed, as `6 fire a` is when it was to be `6 fire ab`.
 - Hidden files are traces too.
 - With a handle from `grants.readable_files`, a name that has no file isn't reported.
 - The folder is listed twice before any trace is read, and a file in either listing is a trace. So one that's renamed meanwhile is replayed, or is reported as missing under its old name, or both. One that's added later, or renamed during both listings, may be missed.

@@ -20,7 +20,7 @@ Every file in the folder and below it is replayed as a trace of its own. All is 
 | Problem | Meaning |
 |-|-|
 | `:violation(v)` | A timeout misbehaved. `v` has the `line`, the `tick`, the `timeout`'s name and a `fault` (below). |
-| `:rejected(bad)` | The trace wasn't replayed. `bad` has its first bad `line`, and a `flaw`: `:malformed`, `:ticks_go_backwards(from, to)` or `:name_reused(name)`. |
+| `:rejected(bad)` | The trace was only replayed down to its first bad line (below). `bad` has that `line`, and a `flaw`: `:malformed`, `:ticks_go_backwards(from, to)` or `:name_reused(name)`. |
 | `:unreadable(error)` | The file couldn't be read, is too large (below), or isn't UTF-8 text. |
 
 To try it, build the demo and run it on the sample traces:
@@ -62,18 +62,20 @@ A timeout is *due* on the earlier of the tick of the Nth completion after its ar
 
 NOTES.md says how ties are settled.
 
+A rejected trace first gets the violations that the lines above its first bad line give as a trace of their own. Nothing on or below that line counts. The rest of the last good event's tick may have been lost, so two faults are left out: a `:never_fired` that was due on that very tick, and a `:fired_early` on that very tick.
+
 ## What's proved
 The proofs run from the folder's listing and each file's text to the report that you get. They take Stet's own library as given, including how it splits text into lines and words.
 
-**The report** (ringreplay.stet). Every file that's listed is read once, whole, with your `max_trace_bytes` as the limit. The report has exactly each file's violations, or its rejection, or the reason that it couldn't be read, under that file's name and sorted by path, however many there are. The call fails only if the folder has no files, a listing fails or a read is canceled.
+**The report** (ringreplay.stet). Every file that's listed is read once, whole, with your `max_trace_bytes` as the limit. The report has exactly each file's violations and any rejection, or the reason that it couldn't be read, under that file's name and sorted by path, however many there are. The call fails only if the folder has no files, a listing fails or a read is canceled.
 
 **A line** (event.stet, against the definitions in syntax.stet). It's skipped exactly when it's blank or a comment. Any other line is read as the event that it spells, with its numbers and its timeout's name in full, and is malformed exactly when it spells none.
 
-**A trace** (recording.stet). It's rejected exactly when a line is malformed, has a tick that goes backwards or arms a name again, and then at the first such line. The rejection has the right flaw: `from` is the tick of the event above, `to` is the line's own, and a reused name is the one that the line arms. Otherwise every event is kept, in the order of its line.
+**A trace** (recording.stet). It's rejected exactly when a line is malformed, has a tick that goes backwards or arms a name again, and then at the first such line. The rejection has the right flaw: `from` is the tick of the event above, `to` is the line's own, and a reused name is the one that the line arms. Every event above that line, or in the whole trace if there's none, is kept in the order of its line.
 
 **The replay** (replay.stet, against the definitions in rules.stet). It finds exactly the faults in the table above, each once, in the order of their lines, and with the right line, tick, name and due tick.
 
-**Laws of the replay** (proved.stet). These are stated without rules.stet, so that a mistake which it shared with the replay couldn't break them unnoticed. They're about a trace that's replayed: one that's rejected has only its rejection reported.
+**Laws of the replay** (proved.stet). These are stated without rules.stet, so that a mistake which it shared with the replay couldn't break them unnoticed. They're about a trace that isn't rejected.
 - A timeout is always reported if it fires twice, early, late, with no arming above or after a cancel in time, or if it never fires although its deadline was reached with no cancel in time.
 - It's never reported if it fires just once, on its due tick, with no cancel in time above that, or if it hasn't fired and isn't yet due when the trace ends.
 - One that's canceled in time is never reported for failing to fire.

@@ -12,38 +12,50 @@ pub type Flaw = malformed | ticks_go_backwards(from: u64, to: u64) | name_reused
 
 pub data BadLine { line: Int, flaw: Flaw }
 
+// If there's a bad line, `trace` has just the events above it.
+pub data Parsed { trace: Recording, bad_line: BadLine? }
+
 // Reads a trace, and stops at its first bad line.
-pub fn parse(text: Str) -> Recording fails BadLine {
+pub fn parse(text: Str) -> Parsed {
   spec lines = text.lines()
 
-  // Every event is kept, in the order of its line.
-  claim if succeeds { result.events == events_above(lines, lines.size) }
-  claim fails == any index in 0..lines.size { is_bad(lines, index) }
-  claim if fails BadLine { line, flaw } {
+  // It stops at the first bad line, and only there, and says what's wrong with it.
+  spec end = if result.bad_line is some(bad) { bad.line - 1 } else { lines.size }
+  claim every index in 0..end { not is_bad(lines, index) }
+  claim if result.bad_line is some(BadLine { line, flaw }) {
     1 <= line <= lines.size
       and is_bad(lines, line - 1)
-      and (every index in 0..line - 1 { not is_bad(lines, index) })
       and (flaw is :ticks_go_backwards(_, _)) == goes_backwards(lines, line - 1)
       and describes(flaw, event_on(lines, line - 1), events_above(lines, line - 1))
   }
 
-  var recording = Recording {}
-  for index, content in text.lines() {
-    invariant recording.events == events_above(lines, index)
+  // Every event above that is kept, in the order of its line.
+  claim result.trace.events == events_above(lines, end)
 
-    if event.is_ignored(content) { continue }
-    line = index + 1
-    recording.add(event.parse_event(line, content) else fail BadLine { line, flaw: :malformed })
+  var trace = Recording {}
+  for index, content in text.lines() {
+    invariant trace.events == events_above(lines, index)
+
+    trace.add_line(index + 1, content) catch bad_line { return Parsed { trace, bad_line } }
   }
 
-  recording
+  Parsed { trace, bad_line: none }
+}
+
+fn Recording.add_line(edit self, line: Int, content: Str) fails BadLine {
+  from content
+
+  proved require every earlier in @events { earlier.line < line }
+
+  if event.is_ignored(content) { return }
+  @add(event.parse_event(line, content) else fail BadLine { line, flaw: :malformed })
 }
 
 fn Recording.add(edit self, take next: Event) fails BadLine {
   proved require every earlier in @events { earlier.line < next.line }
 
   claim fails == (is_behind(old next, old @events) or reuses_name(old next, old @events))
-  claim if succeeds { @events == old @events + [old next] }
+  claim @events == if succeeds { old @events + [old next] } else { old @events }
   claim if fails BadLine { line, flaw } {
     line == old next.line
       and (flaw is :ticks_go_backwards(_, _)) == is_behind(old next, old @events)

@@ -75,6 +75,23 @@ pub fn find_violations(trace: Recording) -> List<Violation> {
   violations
 }
 
+// The same for the events above a bad line, where the rest of the last event's tick may be lost.
+pub fn find_violations_if_cut_short(trace: Recording) -> List<Violation> {
+  last = trace.events.last() else return []
+  var violations = find_violations(trace)
+  violations.retain(found => not found.depends_on_rest_of(last.tick))
+  violations
+}
+
+// The rest of a tick could hold a firing that's missing, or the completion that makes one due.
+fn Violation.depends_on_rest_of(self, tick: u64) -> Bool {
+  match @fault {
+    :never_fired(due) => due == tick
+    :fired_early(_) => @tick == tick
+    :fired_late(_) | :fired_again(_) | :fired_after_cancel(_) | :never_armed => false
+  }
+}
+
 fn History.note(edit self, events: [Event], at: Size) {
   proved require at < events.size, recording.is_valid(events), @covers(events, at)
 

@@ -1,14 +1,20 @@
 import ./model { Step }
 
+fn violations_in(text: Str) -> List<Violation> {
+  parsed = recording.parse(text)
+  expect parsed.bad_line is none
+  find_violations(parsed.trace)
+}
+
 // Replays these lines, and returns the line and the fault of each violation.
 fn faults(lines: [Str]) -> List<(Int, Fault)> {
-  find_violations(recording.parse(lines.join("\n"))).map(found => (found.line, found.fault))
+  violations_in(lines.join("\n")).map(found => (found.line, found.fault))
 }
 
 const arm = "10 timeout a completions=2 ticks=5"
 
 test "a violation has the line, the tick and the name of its firing" {
-  expect find_violations(recording.parse("# run 7\n{arm}\n16 fire a"))
+  expect violations_in("# run 7\n{arm}\n16 fire a")
     == [Violation { line: 3, tick: 16, timeout: "a", fault: :fired_late(15) }]
 }
 
@@ -115,7 +121,7 @@ test "a cancel of a timeout that hasn't been armed does nothing" {
 
 fn expect_same_as_model(steps: [Step]) {
   ring = model.run(steps)
-  expect find_violations(recording.parse(ring.lines.join("\n"))) == ring.found
+  expect violations_in(ring.lines.join("\n")) == ring.found
 }
 
 test "generated traces agree with a ring that's run forward" (steps: List<Step>) {

@@ -9,7 +9,7 @@ must only panic explicitly
 import grants
 import io
 import printf
-import ./recording
+import ./recording { Parsed }
 import ./replay
 
 pub type Violation = replay.Violation
@@ -186,13 +186,25 @@ fn check_file(folder: grants.Readable, file: Str, limit: Size) -> List<Problem> 
 }
 
 fn check_text(text: Str) -> List<Problem> {
-  claim if recording.parse(text) fails bad_line { result == [:rejected(bad_line)] }
-  claim if recording.parse(text) returns trace {
-    result == replay.find_violations(trace).map(violation => Problem.violation(violation))
+  spec parsed = recording.parse(text)
+
+  claim result
+    == if parsed.bad_line is some(bad) {
+      problems_for(replay.find_violations_if_cut_short(parsed.trace)) + [Problem.rejected(bad)]
+    } else {
+      problems_for(replay.find_violations(parsed.trace))
+    }
+
+  Parsed { trace, bad_line } = recording.parse(text)
+  if bad_line is some(bad) {
+    return as_problems(replay.find_violations_if_cut_short(trace)) + [:rejected(bad)]
   }
 
-  trace = recording.parse(text) catch bad_line { return [:rejected(bad_line)] }
-  replay.find_violations(trace).map(violation => :violation(violation))
+  as_problems(replay.find_violations(trace))
+}
+
+fn as_problems(violations: [Violation]) -> List<Problem> {
+  violations.map(violation => :violation(violation))
 }
 
 fn describe_violation(violation: Violation) -> Text {
@@ -221,6 +233,10 @@ fn describe_flaw(flaw: Flaw) -> Text {
 
 spec fn file_names(entries: [io.Entry]) -> [Text] {
   entries.filter(entry => entry.stat.kind is not :folder).map(entry => entry.name)
+}
+
+spec fn problems_for(violations: [Violation]) -> [Problem] {
+  violations.map(violation => Problem.violation(violation))
 }
 
 spec fn findings_in(file: Text, problems: [Problem]) -> [Finding] {

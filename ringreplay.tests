@@ -61,11 +61,12 @@ test "thousands of findings all reach the report, and don't crowd out a later fi
   expect findings.size == 2_001 and findings.last() == late_in("b")
 }
 
-test "a rejected trace has just its rejection, and doesn't hide the others" {
+test "a rejected trace has its violations and then its rejection, and doesn't hide the others" {
   put("a", "{late}4 tick\n")
   put("b", late)
   bad_line = BadLine { line: 3, flaw: :ticks_go_backwards(6, 4) }
-  expect check().findings == [Finding { file: "a", problem: :rejected(bad_line) }, late_in("b")]
+  expect check().findings
+    == [late_in("a"), Finding { file: "a", problem: :rejected(bad_line) }, late_in("b")]
 }
 
 // Ends a run's trace with a bad line, and with more below it that mustn't count.
