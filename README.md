@@ -73,12 +73,14 @@ The proofs run from the folder's listing and each file's text to the report that
 
 **A trace** (recording.stet). It's rejected exactly when a line is malformed, has a tick that goes backwards or arms a name again, and then at the first such line. The rejection has the right flaw: `from` is the tick of the event above, `to` is the line's own, and a reused name is the one that the line arms. Every event above that line, or in the whole trace if there's none, is kept in the order of its line.
 
-**The replay** (replay.stet, against the definitions in rules.stet). It finds exactly the faults in the table above, each once, in the order of their lines, and with the right line, tick, name and due tick.
+**The replay** (replay.stet, against the definitions in rules.stet). It finds exactly the faults in the table above, each once, in the order of their lines, and with the right line, tick, name and due tick. Above a bad line, it leaves out just the two that are named there.
 
-**Laws of the replay** (proved.stet). These are stated without rules.stet, so that a mistake which it shared with the replay couldn't break them unnoticed. They're about a trace that isn't rejected.
+**Laws of the replay** (proved.stet). These are stated without rules.stet, so that a mistake which it shared with the replay couldn't break them unnoticed. The first three are about a trace that isn't rejected.
 - A timeout is always reported if it fires twice, early, late, with no arming above or after a cancel in time, or if it never fires although its deadline was reached with no cancel in time.
 - It's never reported if it fires just once, on its due tick, with no cancel in time above that, or if it hasn't fired and isn't yet due when the trace ends.
 - One that's canceled in time is never reported for failing to fire.
+- Above a bad line, a timeout is always reported if it fires twice, or if it was due before the last good tick, never fired and wasn't canceled in time.
+- One that's reported above a bad line would be reported in the whole trace too, whatever the lost events were.
 
 A printed finding begins with its file's name, and has no ASCII control character, so it's always one line. No index or sum in the package's own code can go out of range, and the compiler checks that the package can only read files.
 

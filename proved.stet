@@ -6,7 +6,7 @@ must be proved
 
 import ./event { Event }
 import ./recording { Recording }
-import ./replay { find_violations }
+import ./replay { Violation, find_violations, find_violations_if_cut_short }
 import ./rules
 
 // A timeout that fires twice is always reported, whatever else happened to it.
@@ -165,6 +165,75 @@ pub proof fn pending_timeout_is_not_reported(trace: Recording, armed: Int) {
   prove rules.fault_at(events, armed) is none
 }
 
+// In the laws below, `trace` has the events above a bad line.
+
+// A second firing there is always reported, even on the last good tick.
+pub proof fn second_firing_survives_a_cut(trace: Recording, armed: Int, first: Int, second: Int) {
+  spec events = trace.events
+
+  require first < second, fires(events, armed, first), fires(events, armed, second)
+
+  claim any found in find_violations_if_cut_short(trace) {
+    found.line == events[second].line and found.fault is :fired_again(_)
+  }
+
+  second_firing_is_reported(trace, armed, first, second)
+}
+
+// So is a timeout that was due before the last good tick, never fired and wasn't canceled in time.
+pub proof fn lost_timeout_survives_a_cut(trace: Recording, armed: Int, expired: Int) {
+  spec events = trace.events
+  spec last = events.size - 1
+
+  require is_overdue(events, armed, last)
+    or has_expired(events, armed, expired) and events[expired].tick < events[last].tick
+  require every at in armed..events.size { not fires(events, armed, at) }
+  require every at in armed..events.size {
+    if cancels(events, armed, at) { has_expired(events, armed, at) }
+  }
+
+  claim any found in find_violations_if_cut_short(trace) {
+    found.line == events[armed].line and found.fault is :never_fired(_)
+  }
+
+  if not is_overdue(events, armed, last) { due_by_expiry(events, armed, expired) }
+  prove rules.due_tick(events, armed) < events[last].tick
+  if rules.first_timely_cancel(events, armed, events.size) is some(cancel) {
+    timely_cancel_is_before_expiry(events, armed, cancel)
+  }
+
+  prove rules.first_firing(events, armed, events.size) is none
+  prove rules.fault_at(events, armed) is some(:never_fired(due)) and due < events[last].tick
+}
+
+// No timeout is blamed for what the lost events could have put right: however the run went on, it
+// would be reported in the whole trace too.
+pub proof fn cut_blames_no_innocent_timeout(trace: Recording, whole: Recording, found: Violation) {
+  spec events = trace.events
+
+  require events.size <= whole.events.size, whole.events[..events.size] == events
+  require find_violations_if_cut_short(trace).has(found)
+
+  claim any other in find_violations(whole) { other.timeout == found.timeout }
+
+  prove find_violations(trace).has(found)
+  prove every at in 0..events.size {
+    if rules.reports(found, events, at) {
+      any other in find_violations(whole) { other.timeout == found.timeout }
+    }
+  } by {
+    if events[at].action is :arm(_) {
+      lost_timeout_stays_wrong(events, whole.events, at)
+      if rules.first_firing(whole.events, at, whole.events.size) is some(fired) {
+        prove rules.fault_at(whole.events, fired) is not none
+      }
+    } else {
+      bad_firing_stays_wrong(events, whole.events, at)
+      prove rules.fault_at(whole.events, at) is not none
+    }
+  }
+}
+
 // Whether T ticks have elapsed or N completions have arrived, once the event at `at` has happened.
 spec fn has_expired(events: [Event], armed: Int, at: Int) -> Bool {
   0 <= armed <= at < events.size
@@ -221,4 +290,74 @@ proof fn nth_completion_arrives(events: [Event], n: Int) {
   }
 
   if events.size > 0 { nth_completion_arrives(events[..events.size - 1], n) }
+}
+
+// Later events can only move a deadline that hadn't passed, and not to before the last tick.
+proof fn due_after_more_events(events: [Event], whole: [Event], armed: Int) {
+  spec last_tick = events[events.size - 1].tick
+
+  require recording.is_valid(whole), 0 <= armed < events.size <= whole.size
+  require whole[..events.size] == events
+
+  claim min(rules.due_tick(whole, armed), last_tick)
+    == min(rules.due_tick(events, armed), last_tick)
+
+  spec lost = whole[events.size..]
+  prove whole[armed..] == events[armed..] + lost
+  prove rules.completion_ticks(whole[armed..])
+    == rules.completion_ticks(events[armed..]) + rules.completion_ticks(lost)
+  prove every tick in rules.completion_ticks(lost) { tick >= last_tick }
+}
+
+proof fn lost_timeout_stays_wrong(events: [Event], whole: [Event], armed: Int) {
+  require recording.is_valid(whole), 0 <= armed < events.size <= whole.size
+  require whole[..events.size] == events
+  require rules.fault_at(events, armed) is some(:never_fired(due))
+    and due < events[events.size - 1].tick
+
+  claim rules.fault_at(whole, rules.first_firing(whole, armed, whole.size) else armed) is not none
+
+  due_after_more_events(events, whole, armed)
+  prove rules.first_firing(events, armed, events.size) is none
+  prove rules.first_timely_cancel(events, armed, events.size) is none
+  if rules.first_firing(whole, armed, whole.size) is some(fired) {
+    prove not rules.is_firing(events, armed, fired)
+    prove fired >= events.size
+    prove whole[fired].action is :fire(name)
+      and whole[..fired].find_where(earlier => earlier.arms(name)) == armed
+  }
+
+  if rules.first_timely_cancel(whole, armed, whole.size) is some(cancel) {
+    prove not rules.is_timely_cancel(events, armed, cancel)
+    if cancel < events.size {
+      prove whole[armed..cancel] == events[armed..cancel]
+    } else {
+      prove whole[armed..cancel] == events[armed..] + whole[events.size..cancel]
+    }
+
+    prove false
+  }
+}
+
+proof fn bad_firing_stays_wrong(events: [Event], whole: [Event], fired: Int) {
+  require recording.is_valid(whole), 0 <= fired < events.size <= whole.size
+  require whole[..events.size] == events, events[fired].action is :fire(_)
+  require rules.fault_at(events, fired) is some(fault)
+    and not (fault is :fired_early(_) and events[fired].tick == events[events.size - 1].tick)
+
+  claim rules.fault_at(whole, fired) is not none
+
+  prove whole[..fired] == events[..fired]
+
+  :fire(name) = events[fired].action else return
+  armed = events[..fired].find_where(earlier => earlier.arms(name)) else return
+  due_after_more_events(events, whole, armed)
+  if rules.first_firing(events, armed, fired) is some(first) {
+    prove rules.is_firing(whole, armed, first)
+  }
+
+  if rules.first_timely_cancel(events, armed, fired) is some(cancel) {
+    prove whole[armed..cancel] == events[armed..cancel]
+    prove rules.is_timely_cancel(whole, armed, cancel)
+  }
 }

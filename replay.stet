@@ -77,6 +77,14 @@ pub fn find_violations(trace: Recording) -> List<Violation> {
 
 // The same for the events above a bad line, where the rest of the last event's tick may be lost.
 pub fn find_violations_if_cut_short(trace: Recording) -> List<Violation> {
+  // Just two faults are left out, and the rest keep their order.
+  spec last_tick = trace.events.last()?.tick else 0
+
+  claim result == find_violations(trace).filter(found => {
+    not (found.fault is :never_fired(due) and due == last_tick)
+      and not (found.fault is :fired_early(_) and found.tick == last_tick)
+  })
+
   last = trace.events.last() else return []
   var violations = find_violations(trace)
   violations.retain(found => not found.depends_on_rest_of(last.tick))
