@@ -296,6 +296,11 @@ test "a double firing above a bad line is reported, whatever the flaw" {
   expect messages() == [second_firing, rejection]
 }
 
+test "a byte that isn't UTF-8 makes its line malformed, even in a comment" {
+  put("run", concat([fired_twice, "# caf", [0xc3]]))
+  expect messages() == [second_firing, malformed_at(4)]
+}
+
 test "above a bad line, a lost timeout is reported only if it was due before the last good tick" {
   text = """
     0 timeout a completions=0 ticks=4
