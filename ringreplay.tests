@@ -98,6 +98,26 @@ test "every four steps between an arming and a bad line agree with a ring that's
   }
 }
 
+test "any line that isn't UTF-8 is malformed, and hides nothing above it" (
+  steps: List<Step>,
+  tail: List<u8>,
+) {
+  for start in ["", " ", "# caf", "9999 fire ", "9999 submit é", "9999 tick "] {
+    // One that's never valid, a stray continuation, a cut character, an overlong one, a surrogate.
+    for bytes in [concat([[0xff]]), [0x80], [0xe2, 0x82], [0xc0, 0x8a], [0xed, 0xa0, 0x80]] {
+      expect_same_as_model_above(steps, concat([start, bytes, " ", tail]), :malformed)
+    }
+  }
+}
+
+test "wherever a crash cuts the trace below a double firing, that's reported" {
+  rest = "# café ☕\r\n7 timeout é completions=1 ticks=10\n8 complete 😀\n8 fire é\n12 tick\n"
+  for size in 0..=rest.size {
+    put("run", concat(["\u{feff}", fired_twice, rest.bytes[..size]]))
+    expect messages().has(second_firing)
+  }
+}
+
 test "a file that isn't text is a finding, and doesn't hide the others" {
   put("a", [0xff, 0xfe])
   put("b", late)
