@@ -21,7 +21,7 @@ Every file in the folder and below it is replayed as a trace of its own. All is 
 |-|-|
 | `:violation(v)` | A timeout misbehaved. `v` has the `line`, the `tick`, the `timeout`'s name and a `fault` (below). |
 | `:rejected(bad)` | The trace was only replayed down to its first bad line (below). `bad` has that `line`, and a `flaw`: `:malformed`, `:ticks_go_backwards(from, to)` or `:name_reused(name)`. |
-| `:unreadable(error)` | The file couldn't be read, is too large (below), or isn't UTF-8 text. |
+| `:unreadable(error)` | The file couldn't be read, or is too large (below). |
 
 To try it, build the demo and run it on the sample traces:
 
@@ -36,7 +36,7 @@ To try it, build the demo and run it on the sample traces:
 One trace is held in memory at a time. One of 8 million lines (250 MB) took about 2 seconds and 1 GB. So that a stray core dump can't use up your memory, a file of over 1 GiB is reported as unreadable. To change that limit, write `check_folder(folder, max_trace_bytes: 4 << 30)`. A file within the limit can still be too much for a small machine, and then your program ends.
 
 ## Traces
-A trace has one event on each line, which begins with its tick. Blank lines, and lines that begin with `#`, are skipped.
+A trace has one event on each line, which begins with its tick. Blank lines, and lines that begin with `#`, are skipped. A line with a byte that isn't UTF-8 is malformed, even if it's a comment.
 
 | Line | Event |
 |-|-|
@@ -65,11 +65,11 @@ NOTES.md says how ties are settled.
 A rejected trace first gets the violations that the lines above its first bad line give as a trace of their own. Nothing on or below that line counts. The rest of the last good event's tick may have been lost, so two faults are left out: a `:never_fired` that was due on that very tick, and a `:fired_early` on that very tick.
 
 ## What's proved
-The proofs run from the folder's listing and each file's text to the report that you get. They take Stet's own library as given, including how it splits text into lines and words.
+The proofs run from the folder's listing and each file's bytes to the report that you get. They take Stet's own library as given, including how it splits text into lines and words.
 
 **The report** (ringreplay.stet). Every file that's listed is read once, whole, with your `max_trace_bytes` as the limit. The report has exactly each file's violations and any rejection, or the reason that it couldn't be read, under that file's name and sorted by path, however many there are. The call fails only if the folder has no files, a listing fails or a read is canceled.
 
-**A line** (event.stet, against the definitions in syntax.stet). It's skipped exactly when it's blank or a comment. Any other line is read as the event that it spells, with its numbers and its timeout's name in full, and is malformed exactly when it spells none.
+**A line** (event.stet, against the definitions in syntax.stet). One that isn't UTF-8 is malformed. Otherwise it's skipped exactly when it's blank or a comment. Any other line is read as the event that it spells, with its numbers and its timeout's name in full, and is malformed exactly when it spells none.
 
 **A trace** (recording.stet). It's rejected exactly when a line is malformed, has a tick that goes backwards or arms a name again, and then at the first such line. The rejection has the right flaw: `from` is the tick of the event above, `to` is the line's own, and a reused name is the one that the line arms. Every event above that line, or in the whole trace if there's none, is kept in the order of its line.
 

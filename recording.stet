@@ -12,12 +12,14 @@ pub type Flaw = malformed | ticks_go_backwards(from: u64, to: u64) | name_reused
 
 pub data BadLine { line: Int, flaw: Flaw }
 
+const byte_order_mark = "\u{feff}"
+
 // If there's a bad line, `trace` has just the events above it.
 pub data Parsed { trace: Recording, bad_line: BadLine? }
 
 // Reads a trace, and stops at its first bad line.
-pub fn parse(text: Str) -> Parsed {
-  spec lines = text.lines()
+pub fn parse(contents: [u8]) -> Parsed {
+  spec lines = contents[if contents.starts_with([0xef, 0xbb, 0xbf]) { 3 } else { 0 }..].lines()
 
   // It stops at the first bad line, and only there, and says what's wrong with it.
   spec end = if result.bad_line is some(bad) { bad.line - 1 } else { lines.size }
@@ -33,7 +35,7 @@ pub fn parse(text: Str) -> Parsed {
   claim result.trace.events == events_above(lines, end)
 
   var trace = Recording {}
-  for index, content in text.lines() {
+  for index, content in (contents.strip_prefix(byte_order_mark) else contents).lines() {
     invariant trace.events == events_above(lines, index)
 
     trace.add_line(index + 1, content) catch bad_line { return Parsed { trace, bad_line } }
@@ -42,13 +44,15 @@ pub fn parse(text: Str) -> Parsed {
   Parsed { trace, bad_line: none }
 }
 
-fn Recording.add_line(edit self, line: Int, content: Str) fails BadLine {
+fn Recording.add_line(edit self, line: Int, content: [u8]) fails BadLine {
   from content
 
   proved require every earlier in @events { earlier.line < line }
 
-  if event.is_ignored(content) { return }
-  @add(event.parse_event(line, content) else fail BadLine { line, flaw: :malformed })
+  malformed = BadLine { line, flaw: :malformed }
+  text = content.utf8() else fail malformed
+  if event.is_ignored(text) { return }
+  @add(event.parse_event(line, text) else fail malformed)
 }
 
 fn Recording.add(edit self, take next: Event) fails BadLine {
@@ -91,12 +95,13 @@ pub spec fn is_valid(events: [Event]) -> Bool {
   }
 }
 
-spec fn event_on(lines: [Str], index: Int) -> Event? {
-  if not 0 <= index < min(lines.size, 1 << 56) or event.is_ignored(lines[index]) { return none }
-  event.parse_event(index + 1, lines[index])
+spec fn event_on(lines: [[u8]], index: Int) -> Event? {
+  if not 0 <= index < min(lines.size, 1 << 56) { return none }
+  text = lines[index].utf8() else return none
+  if event.is_ignored(text) { none } else { event.parse_event(index + 1, text) }
 }
 
-spec fn events_above(lines: [Str], index: Int) -> [Event] {
+spec fn events_above(lines: [[u8]], index: Int) -> [Event] {
   if index <= 0 { return [] }
   events_above(lines, index - 1)
     + if event_on(lines, index - 1) is some(last) { [last] } else { [] }
@@ -110,7 +115,7 @@ spec fn reuses_name(next: Event, events: [Event]) -> Bool {
   next.action is :arm(request) and any earlier in events { earlier.arms(request.name) }
 }
 
-spec fn goes_backwards(lines: [Str], index: Int) -> Bool {
+spec fn goes_backwards(lines: [[u8]], index: Int) -> Bool {
   event_on(lines, index) is some(next) and is_behind(next, events_above(lines, index))
 }
 
@@ -125,8 +130,10 @@ spec fn describes(flaw: Flaw, on_line: Event?, events: [Event]) -> Bool {
   }
 }
 
-spec fn is_bad(lines: [Str], index: Int) -> Bool {
-  if not 0 <= index < lines.size or event.is_ignored(lines[index]) { return false }
+spec fn is_bad(lines: [[u8]], index: Int) -> Bool {
+  if not 0 <= index < lines.size { return false }
+  text = lines[index].utf8() else return true
+  if event.is_ignored(text) { return false }
   next = event_on(lines, index) else return true
   is_behind(next, events_above(lines, index)) or reuses_name(next, events_above(lines, index))
 }

@@ -65,11 +65,11 @@ pub fn check_folder(
   max_trace_bytes: Size = default_max_trace_bytes,
 ) -> Report fails NoTraces | io.Error uses files.read {
   // However a file is reached, it's read under the caller's limit, and under no lower one.
-  claim before grants.Readable.read_text(_, _, max_bytes) { max_bytes == max_trace_bytes }
+  claim before grants.Readable.read(_, _, max_bytes) { max_bytes == max_trace_bytes }
   claim never uses files except [
     grants.Readable.walk,
     grants.Readable.list_names,
-    grants.Readable.read_text,
+    grants.Readable.read,
   ]
 
   // Every file that's listed is checked once, in order, and all of its problems are reported.
@@ -111,8 +111,8 @@ pub fn check_folder(
 
     prove has_all(findings, trace, problems)
     proof adding_loses_nothing(earlier, findings_in(trace, problems))
-    prove every grants.Readable.read_text(_, file) returned text {
-      if check_text(text) returns found {
+    prove every grants.Readable.read(_, file) returned contents {
+      if check_contents(contents) returns found {
         has_all(earlier, file, found) or file == trace and found == problems
       }
     }
@@ -155,16 +155,16 @@ fn walk_files(folder: grants.Readable) -> List<Text> fails io.Error {
 }
 
 fn check_file(folder: grants.Readable, file: Str, limit: Size) -> List<Problem> fails io.Error {
-  // The whole file is read once, and its problems are those of its text.
-  claim grants.Readable.read_text.calls.size == 1
-  claim before grants.Readable.read_text(_, name, max_bytes) { name == file and max_bytes == limit }
+  // The whole file is read once, and its problems are those of its contents.
+  claim grants.Readable.read.calls.size == 1
+  claim before grants.Readable.read(_, name, max_bytes) { name == file and max_bytes == limit }
 
-  claim every grants.Readable.read_text(_, name) returned text {
-    name == file and succeeds and result == check_text(text)
+  claim every grants.Readable.read(_, name) returned contents {
+    name == file and succeeds and result == check_contents(contents)
   }
 
   // A file that can't be read is a problem, and only stops the check if the others would fail too.
-  claim every grants.Readable.read_text failed e {
+  claim every grants.Readable.read failed e {
     if e.reason is :canceled or e.reason is :busy and grants.Readable.list_names failed _ {
       fails
     } else {
@@ -172,7 +172,7 @@ fn check_file(folder: grants.Readable, file: Str, limit: Size) -> List<Problem> 
     }
   }
 
-  text = folder.read_text(file, limit) catch e {
+  contents = folder.read(file, limit) catch e {
     // A cancel says nothing about this trace, and would fail all the later reads too.
     if e.reason is :canceled { fail e }
 
@@ -182,11 +182,11 @@ fn check_file(folder: grants.Readable, file: Str, limit: Size) -> List<Problem> 
     return [:unreadable(e)]
   }
 
-  check_text(text)
+  check_contents(contents)
 }
 
-fn check_text(text: Str) -> List<Problem> {
-  spec parsed = recording.parse(text)
+fn check_contents(contents: [u8]) -> List<Problem> {
+  spec parsed = recording.parse(contents)
 
   claim result
     == if parsed.bad_line is some(bad) {
@@ -195,7 +195,7 @@ fn check_text(text: Str) -> List<Problem> {
       problems_for(replay.find_violations(parsed.trace))
     }
 
-  Parsed { trace, bad_line } = recording.parse(text)
+  Parsed { trace, bad_line } = recording.parse(contents)
   if bad_line is some(bad) {
     return as_problems(replay.find_violations_if_cut_short(trace)) + [:rejected(bad)]
   }
@@ -255,8 +255,8 @@ spec fn gathered(files: [Text], results: [List<Problem>]) -> [Finding] {
 }
 
 spec fn has_all_that_was_read(findings: [Finding]) -> Bool {
-  every grants.Readable.read_text(_, file) returned text {
-    if check_text(text) returns problems { has_all(findings, file, problems) }
+  every grants.Readable.read(_, file) returned contents {
+    if check_contents(contents) returns problems { has_all(findings, file, problems) }
   }
 }
 

@@ -121,7 +121,8 @@ test "wherever a crash cuts the trace below a double firing, that's reported" {
 test "a file that isn't text is a finding, and doesn't hide the others" {
   put("a", [0xff, 0xfe])
   put("b", late)
-  expect check().findings == [unreadable("a", :not_utf8), late_in("b")]
+  bad_line = BadLine { line: 1, flaw: :malformed }
+  expect check().findings == [Finding { file: "a", problem: :rejected(bad_line) }, late_in("b")]
 }
 
 test "a file that's denied is a finding, and doesn't hide the others" {
@@ -348,11 +349,13 @@ test "a trace that couldn't be checked prints with the reason" {
   put("b", "5 tock\n")
   put("c", "0 timeout t completions=0 ticks=5\n".repeat(2))
   put("d", [0xff])
+  file_details.make_symlink("gone", "e")
   expect messages() == [
     "a:2: trace rejected: ticks go backwards, from 5 to 4",
     "b:1: trace rejected: this line isn't a well-formed event",
     "c:2: trace rejected: timeout t has already been armed",
-    "d: it isn't UTF-8 text",
+    "d:1: trace rejected: this line isn't a well-formed event",
+    "e: no such file or folder",
   ]
 }
 
@@ -392,16 +395,17 @@ test "a rejection prints long names and large numbers in full" {
 
 test "an unreadable file prints its whole path, however long" {
   file = "{"d".repeat(200)}/".repeat(5) + "run-7"
-  put(file, [0xff])
-  expect messages() == ["{file}: it isn't UTF-8 text"]
+  put(file, good)
+  Fs.read.answer_next(:failed(:denied))
+  expect messages() == ["{file}: access is denied"]
 }
 
 test "a name can't put control characters in a message" {
   put("a\nb", "0 fire \u{1b}[2J\n")
-  put("c\nd", [0xff])
+  file_details.make_symlink("gone", "c\nd")
   expect messages() == [
     "a\u{fffd}b:1: timeout \u{fffd}[2J fired on tick 0, but hadn't been armed",
-    "c\u{fffd}d: it isn't UTF-8 text",
+    "c\u{fffd}d: no such file or folder",
   ]
 }
 
