@@ -344,6 +344,30 @@ test "above a bad line, an early firing is reported only if it's before the last
     == ["run:2: timeout a fired on tick 3, but wasn't due until tick 10", malformed_at(4)]
 }
 
+test "a trace with no events is a finding, and a .gitkeep isn't a trace" {
+  for (file, text) in [("a", ""), ("b", "# nothing"), ("c", "0 tick"), ("d", "oops")] {
+    put(file, text)
+  }
+
+  put(".gitkeep", "")
+  expect messages() == [
+    "a: trace has no events",
+    "b: trace has no events",
+    "d:1: trace rejected: this line isn't a well-formed event",
+  ]
+
+  expect check().trace_count == 4
+}
+
+test "empty hidden files alone aren't a pass, and a hidden file with any byte is a trace" {
+  put(".gitkeep", "")
+  put("old/.keep", "")
+  expect check() fails NoTraces {}
+  put(".hidden", "\n")
+  expect messages() == [".hidden: trace has no events"]
+  expect check().trace_count == 1
+}
+
 test "a trace that couldn't be checked prints with the reason" {
   put("a", "5 tick\n4 tick\n")
   put("b", "5 tock\n")
