@@ -188,6 +188,11 @@ fn check_file(folder: grants.Readable, file: Str, limit: Size) -> List<Problem> 
 fn check_contents(contents: [u8]) -> List<Problem> {
   spec parsed = recording.parse(contents)
 
+  // The harm: a file is only called clean if it had an event and was replayed to its end.
+  claim if result.is_empty() {
+    parsed.bad_line is none and not parsed.trace.events.is_empty()
+  }
+
   claim result
     == if parsed.bad_line is some(bad) {
       problems_for(replay.find_violations_if_cut_short(parsed.trace)) + [Problem.rejected(bad)]
