@@ -3,7 +3,6 @@
 ## Open questions about the spec
 Each has the answer that the package uses today.
 
-- **Is a file with no events a pass?** Yes. That goes for a trace that a crash left empty, a folder with only a `.gitkeep`, and a trace that reads as one long comment because its lines end with U+0085, U+2028 or a form feed. The alternative is to make each a finding.
 - **Should a subfolder that can't be listed stop the check?** It does: the call fails and names it, so a `lost+found` that I may not read leaves me with no findings for the other traces. The alternative is to make it a finding, which `grants.Readable.walk` has no option for.
 
 ## Rules that must always hold
@@ -18,6 +17,7 @@ Rules 1 to 4 are about a trace that can be read and isn't rejected.
 7. My traces are only read, and nothing outside their folder is.
 8. A timeout that fires twice above a trace's first bad line is always reported, and so is one that was due before the last good tick, never fired and wasn't canceled in time.
 9. No timeout is blamed for what the lost rest of the last good tick could have put right.
+10. A report with no findings means that every trace in the folder and below it was read, had an event and was replayed to its end.
 
 ## Other rules
 - A trace that isn't rejected holds the whole of its last tick, so a timeout that's due then and hasn't fired is reported.
@@ -32,7 +32,7 @@ Rules 1 to 4 are about a trace that can be read and isn't rejected.
 - If a timeout fires early and the trace ends before its Nth completion, the due tick that's reported is its arming tick plus T.
 - A line ends with LF or CR LF. A comment with a CR in the middle is malformed, since it could hide events.
 - A line that a crash cut short is taken as it stands if it's still well formed, as `6 fire a` is when it was to be `6 fire ab`.
-- Hidden files are traces too.
+- A hidden link or pipe is a trace, and so is an empty file that's only in a hidden folder. Whether a hidden file is empty is judged when it's listed.
 - With a handle from `grants.readable_files`, a name that has no file isn't reported.
 - The folder is listed twice before any trace is read, and a file in either listing is a trace. So one that's renamed meanwhile is replayed, or is reported as missing under its old name, or both. One that's added later, or renamed during both listings, may be missed.
 - A link to a file is followed if it stays inside the folder all the way. Any other link, and a pipe or a device, is reported as unreadable.

@@ -24,9 +24,9 @@ pub data Report { trace_count: Size, findings: List<Finding> }
 pub data Finding { file: Text, problem: Problem }
 
 // A trace that couldn't be checked is a finding too, so that it can't be taken for a clean one.
-pub type Problem = violation(Violation) | rejected(BadLine) | unreadable(io.Error)
+pub type Problem = violation(Violation) | rejected(BadLine) | unreadable(io.Error) | no_events
 
-// The folder has no files. That's most likely the wrong folder, so it doesn't count as a pass.
+// The folder has no traces. That's most likely the wrong folder, so it doesn't count as a pass.
 pub data NoTraces {}
 
 NoTraces is Shown {
@@ -48,6 +48,7 @@ Finding is Shown {
       :unreadable(error) if error.reason is :too_large =>
         " it's too large for max_trace_bytes, or for the handle's own limit"
       :unreadable(error) => " {error.reason}"
+      :no_events => " trace has no events"
     }
 
     printf.replace_control_chars(@file) + ":" + printf.replace_control_chars(rest)
@@ -57,9 +58,10 @@ Finding is Shown {
 // A typical trace takes four times its size in memory, so this needs about 4 GiB.
 pub const default_max_trace_bytes: Size = 1 << 30
 
-// Replays every file in the folder and below it. One that's larger than `max_trace_bytes` is
-// reported as unreadable, since running out of memory would end the caller's program. Fails with an
-// io.Error if a folder can't be listed, or the task is canceled.
+// Replays every file in the folder and below it, except an empty hidden one such as .gitkeep. One
+// that's larger than `max_trace_bytes` is reported as unreadable, since running out of memory would
+// end the caller's program. Fails with an io.Error if a folder can't be listed, or the task is
+// canceled.
 pub fn check_folder(
   folder: grants.Readable,
   max_trace_bytes: Size = default_max_trace_bytes,
@@ -151,7 +153,15 @@ fn walk_files(folder: grants.Readable) -> List<Text> fails io.Error {
     last grants.Readable.walk returned entries and result == file_names(entries)
   }
 
-  folder.walk(_ => true).filter(entry => entry.stat.kind != :folder).map(entry => entry.name)
+  folder.walk(_ => true).filter(is_trace).map(entry => entry.name)
+}
+
+// An empty hidden file, such as .gitkeep, is only there to keep its folder.
+fn is_trace(entry: io.Entry) -> Bool {
+  (above, below) = entry.name.cut_last('/')
+  is_placeholder =
+    entry.stat.kind == :file and entry.stat.size == 0 and (below else above).starts_with(".")
+  entry.stat.kind != :folder and not is_placeholder
 }
 
 fn check_file(folder: grants.Readable, file: Str, limit: Size) -> List<Problem> fails io.Error {
@@ -196,6 +206,8 @@ fn check_contents(contents: [u8]) -> List<Problem> {
   claim result
     == if parsed.bad_line is some(bad) {
       problems_for(replay.find_violations_if_cut_short(parsed.trace)) + [Problem.rejected(bad)]
+    } else if parsed.trace.events.is_empty() {
+      [Problem.no_events]
     } else {
       problems_for(replay.find_violations(parsed.trace))
     }
@@ -205,6 +217,7 @@ fn check_contents(contents: [u8]) -> List<Problem> {
     return as_problems(replay.find_violations_if_cut_short(trace)) + [:rejected(bad)]
   }
 
+  if trace.events.is_empty() { return [:no_events] }
   as_problems(replay.find_violations(trace))
 }
 
@@ -237,7 +250,15 @@ fn describe_flaw(flaw: Flaw) -> Text {
 // The claims above are written in these terms.
 
 spec fn file_names(entries: [io.Entry]) -> [Text] {
-  entries.filter(entry => entry.stat.kind is not :folder).map(entry => entry.name)
+  entries
+    .filter(entry => entry.stat.kind is not :folder and not is_empty_and_hidden(entry))
+    .map(entry => entry.name)
+}
+
+// It's a regular file of zero bytes, and the last part of its path begins with a dot.
+spec fn is_empty_and_hidden(entry: io.Entry) -> Bool {
+  start = (entry.name.find_last('/') else -1) + 1
+  entry.stat.kind is :file and entry.stat.size == 0 and entry.name.bytes.get(start) == '.'
 }
 
 spec fn problems_for(violations: [Violation]) -> [Problem] {

@@ -33,7 +33,7 @@ fn check() -> Report { check_folder(grants.fake_folder().readable) }
 
 test "a folder of good traces has no findings" {
   put("a.trace", good)
-  put("empty.trace", "")
+  put("idle.trace", "0 tick")
   expect check() == Report { trace_count: 2, findings: [] }
 }
 
@@ -366,6 +366,20 @@ test "empty hidden files alone aren't a pass, and a hidden file with any byte is
   put(".hidden", "\n")
   expect messages() == [".hidden: trace has no events"]
   expect check().trace_count == 1
+}
+
+test "blank lines and comments aren't events, however the comments end" {
+  put("run", each("\u{feff}", " \r\n\n", "# run 7\u{2028}0 fire a\u{85}1 fire a\u{c}"))
+  expect messages() == ["run: trace has no events"]
+}
+
+test "only a regular file of zero bytes whose own name begins with a dot isn't a trace" {
+  for file in [".gitkeep", ".old/.keep", ".old/run", "run.", "runs/a.b"] { put(file, "") }
+  file_details.make_symlink(".gitkeep", ".link")
+  file_details.make_pipe(".pipe", 0o600)
+  expect check().trace_count == 5
+  expect check().findings.map(finding => finding.file)
+    == [".link", ".old/run", ".pipe", "run.", "runs/a.b"]
 }
 
 test "a trace that couldn't be checked prints with the reason" {
