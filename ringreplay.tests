@@ -132,11 +132,41 @@ test "a file that's denied is a finding, and doesn't hide the others" {
   expect check().findings == [unreadable("a", :denied), late_in("b")]
 }
 
-test "a subfolder that can't be listed fails the call" {
-  put("a", good)
-  put("nightly/b", late)
-  Fs.denied.push("nightly")
-  expect check() fails io.Error { reason: :denied, .. }
+// A folder may be shut altogether, or give just its names, or fail even its own lookup, as a dead
+// mount does.
+type Lock = shut | names_only | no_lookup
+
+fn lock(folder: Str, how: Lock) {
+  here: Path = "."
+  path = here.inside(folder) else panic("the tests' names are valid")
+  match how {
+    :shut => file_details.chmod(path, 0)
+    :names_only => file_details.chmod(path, 0o400)
+    :no_lookup => Fs.denied.push(folder)
+  }
+}
+
+test "a subfolder that can't be listed is a finding, and doesn't hide the others" {
+  for file in ["a", "lost+found/b", "z"] { put(file, "0 fire x") }
+  lock("lost+found", each(Lock.all))
+  expect check().trace_count == 2
+  expect messages() == [
+    "a:1: timeout x fired on tick 0, but hadn't been armed",
+    "lost+found: access is denied",
+    "z:1: timeout x fired on tick 0, but hadn't been armed",
+  ]
+}
+
+test "a subfolder that can't be listed is reported even if there's no trace" {
+  put("lost+found/b", late)
+  lock("lost+found", each(Lock.all))
+  expect check() == Report { trace_count: 0, findings: [unreadable("lost+found", :denied)] }
+}
+
+test "a top folder that can't be listed fails the call" {
+  put("traces/a", late)
+  lock("traces", each(Lock.all))
+  expect check_folder(grants.readable("traces")) fails io.Error { reason: :denied, .. }
 }
 
 test "with a handle on a few files, only those are read, and one that's too large is a finding" {
