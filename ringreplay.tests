@@ -163,6 +163,41 @@ test "a subfolder that can't be listed is reported even if there's no trace" {
   expect check() == Report { trace_count: 0, findings: [unreadable("lost+found", :denied)] }
 }
 
+test "whichever subfolders are locked, each is one finding, and all the rest is checked" {
+  files: List<Text> = ["a", "m-1", "m.d/e", "m/b", "m/deep/er/d", "m/z", "z/f"]
+  for file in files { put(file, late) }
+
+  // Inner ones come first, since they can't be reached afterward.
+  locked = ["m/deep/er", "m/deep", "m", "m.d", "z"].filter(_ => each(false, true))
+  (how, names_its_files) = each(
+    (Lock.shut, false),
+    (Lock.names_only, false),
+    (Lock.no_lookup, false),
+    (Lock.shut, true),
+    (Lock.names_only, true),
+  )
+  for folder in locked { lock(folder, how) }
+
+  traces = files.filter(file => not is_below_any(file, locked))
+  outermost = locked.filter(folder => not is_below_any(folder, locked))
+  findings =
+    traces.map(file => late_in(file)) + outermost.map(folder => unreadable(folder, :denied))
+  handle = if names_its_files {
+    grants.readable_files(".", files, 999)
+  } else {
+    grants.readable(".")
+  }
+
+  expect check_folder(handle) == Report {
+    trace_count: traces.size,
+    findings: findings.sorted_by(finding => finding.file[..]),
+  }
+}
+
+fn is_below_any(path: Str, folders: [Str]) -> Bool {
+  folders.any(folder => path.starts_with("{folder}/"))
+}
+
 test "a top folder that can't be listed fails the call" {
   put("traces/a", late)
   lock("traces", each(Lock.all))
