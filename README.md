@@ -15,14 +15,14 @@ fn main() -> u8 {
 }
 ```
 
-Every file in the folder and below it is replayed as a trace of its own. The one exception is a regular file of zero bytes whose own name begins with a dot, such as `.gitkeep`, which gives no finding and isn't in `trace_count`. All is well exactly when `findings` is empty. The call fails if the folder has no traces, if it or a subfolder can't be listed, or if a cancel or your deadline interrupts the reading. Each finding has a `file` and a `problem`:
+Every file in the folder and below it is replayed as a trace of its own. The one exception is a regular file of zero bytes whose own name begins with a dot, such as `.gitkeep`, which gives no finding and isn't in `trace_count`. All is well exactly when `findings` is empty. The call fails if there's no trace and nothing to report, if the top folder can't be listed, or if a cancel or your deadline interrupts the reading. Each finding has a `file` and a `problem`:
 
 | Problem | Meaning |
 |-|-|
 | `:violation(v)` | A timeout misbehaved. `v` has the `line`, the `tick`, the `timeout`'s name and a `fault` (below). |
 | `:rejected(bad)` | The trace was only replayed down to its first bad line (below). `bad` has that `line`, and a `flaw`: `:malformed`, `:ticks_go_backwards(from, to)` or `:name_reused(name)`. |
 | `:no_events` | The trace has no event and no bad line, as when its run crashed before it wrote anything. One `tick` line is an event. |
-| `:unreadable(error)` | The file couldn't be read, or is too large (below). |
+| `:unreadable(error)` | The file couldn't be read, or is too large (below). Or `file` is a subfolder that couldn't be listed, which isn't in `trace_count`. |
 
 To try it, build the demo and run it on the sample traces:
 
@@ -68,7 +68,7 @@ A rejected trace first gets the violations that the lines above its first bad li
 ## What's proved
 The proofs run from the folder's listing and each file's bytes to the report that you get. They take Stet's own library as given, including how it splits text into lines and words.
 
-**The report** (ringreplay.stet). Every file that's listed, except an empty hidden one, is read once, whole, with your `max_trace_bytes` as the limit. The report has exactly each file's violations and any rejection, or that it has no events, or the reason that it couldn't be read, under that file's name and sorted by path, however many there are. The call fails only if the folder has no traces, a listing fails or a read is canceled.
+**The report** (ringreplay.stet). Every file that's listed, except an empty hidden one, is read once, whole, with your `max_trace_bytes` as the limit. The report has exactly each file's violations and any rejection, or that it has no events, or the reason that it couldn't be read, under that file's name, and one finding for each subfolder that couldn't be listed. They're sorted by path, however many there are. The call fails only if there's no trace and nothing to report, the listing as a whole fails, or a read is interrupted.
 
 **A line** (event.stet, against the definitions in syntax.stet). One that isn't UTF-8 is malformed. Otherwise it's skipped exactly when it's blank or a comment. Any other line is read as the event that it spells, with its numbers and its timeout's name in full, and is malformed exactly when it spells none.
 

@@ -9,6 +9,7 @@ must only panic explicitly
 import grants
 import io
 import printf
+import ./listing { Listing, list_files }
 import ./recording { Parsed }
 import ./replay
 
@@ -20,7 +21,8 @@ pub type Flaw = recording.Flaw
 // All is well exactly when `findings` is empty. They're sorted by file, and then by line.
 pub data Report { trace_count: Size, findings: List<Finding> }
 
-// `file` is the trace's path inside the folder, as in "nightly/run-7.trace".
+// `file` is a path inside the folder, as in "nightly/run-7.trace". It's a trace's, or else that of
+// a subfolder which couldn't be listed.
 pub data Finding { file: Text, problem: Problem }
 
 // A trace that couldn't be checked is a finding too, so that it can't be taken for a clean one.
@@ -60,8 +62,8 @@ pub const default_max_trace_bytes: Size = 1 << 30
 
 // Replays every file in the folder and below it, except an empty hidden one such as .gitkeep. One
 // that's larger than `max_trace_bytes` is reported as unreadable, since running out of memory would
-// end the caller's program. Fails with an io.Error if a folder can't be listed, or the task is
-// canceled.
+// end the caller's program. So is a subfolder that can't be listed. Fails with an io.Error if the
+// top folder can't be listed, or the task is canceled or out of time.
 pub fn check_folder(
   folder: grants.Readable,
   max_trace_bytes: Size = default_max_trace_bytes,
@@ -70,32 +72,39 @@ pub fn check_folder(
   claim before grants.Readable.read(_, _, max_bytes) { max_bytes == max_trace_bytes }
   claim never uses files except [
     grants.Readable.walk,
+    grants.Readable.list,
     grants.Readable.list_names,
+    grants.Readable.stat,
     grants.Readable.read,
   ]
 
   // Every file that's listed is checked once, in order, and all of its problems are reported.
   claim list_files.calls.size == 1
   claim before check_file(_, file) {
-    last list_files returned files and files.get(check_file.calls.size) == file
+    last list_files returned listed and listed.traces.get(check_file.calls.size) == file
   }
 
   claim if succeeds {
-    last list_files returned files
-      and check_file.calls.size == result.trace_count == files.size
-      and result.trace_count > 0
-      and result.findings == findings_so_far(files)
+    last list_files returned listed
+      and check_file.calls.size == result.trace_count == listed.traces.size
+      and (result.trace_count > 0 or not result.findings.is_empty())
+      and is_sorted_by_file(
+        result.findings,
+        findings_so_far(listed.traces) + findings_for_unlisted(listed.unlisted.entry_list()),
+      )
   }
 
   // No failure is swallowed, and none is made up.
-  claim (fails io.Error) == (grants.Readable.walk failed _ or check_file failed _)
-  claim if fails NoTraces(_) { last list_files returned files and files.is_empty() }
+  claim (fails io.Error) == (list_files failed _ or check_file failed _)
+  claim if fails NoTraces(_) {
+    last list_files returned listed and listed.traces.is_empty() and listed.unlisted.is_empty()
+  }
 
   // The harm: nothing that's wrong with a trace that was read is missing from the report.
   claim if succeeds { has_all_that_was_read(result.findings) }
 
-  traces = list_files(folder)
-  if traces.is_empty() { fail NoTraces {} }
+  Listing { traces, unlisted } = list_files(folder)
+  if traces.is_empty() and unlisted.is_empty() { fail NoTraces {} }
 
   var findings = List<Finding>()
   for at, trace in traces {
@@ -120,48 +129,15 @@ pub fn check_folder(
     }
   }
 
+  spec of_traces = findings
+  for done, entry in unlisted.entry_list() {
+    invariant findings == of_traces + findings_for_unlisted(unlisted.entry_list()[..done])
+
+    findings.push(Finding { file: entry.key, problem: :unreadable(entry.value) })
+  }
+
+  findings.sort_by(finding => finding.file[..])
   Report { trace_count: traces.size, findings }
-}
-
-// The paths of the files in the folder and below it.
-fn list_files(folder: grants.Readable) -> List<Text> fails io.Error {
-  // They're all the files that a walk saw and no others, each once, and sorted.
-  claim if succeeds {
-    every file: Text {
-      result.has(file)
-        == any grants.Readable.walk returned entries { file_names(entries).has(file) }
-    }
-  }
-
-  claim if succeeds {
-    every at in 1..result.size { result[at - 1] < result[at] }
-  }
-
-  claim fails == grants.Readable.walk failed _
-
-  // A walk silently leaves out what's renamed under it, but one rename can't hide a file from two.
-  var files = walk_files(folder) + walk_files(folder)
-  files.sort()
-  files.dedup()
-  files
-}
-
-fn walk_files(folder: grants.Readable) -> List<Text> fails io.Error {
-  claim grants.Readable.walk.calls.size == 1
-  claim fails == grants.Readable.walk failed _
-  claim if succeeds {
-    last grants.Readable.walk returned entries and result == file_names(entries)
-  }
-
-  folder.walk(_ => true).filter(is_trace).map(entry => entry.name)
-}
-
-// An empty hidden file, such as .gitkeep, is only there to keep its folder.
-fn is_trace(entry: io.Entry) -> Bool {
-  (above, below) = entry.name.cut_last('/')
-  is_placeholder =
-    entry.stat.kind == :file and entry.stat.size == 0 and (below else above).starts_with(".")
-  entry.stat.kind != :folder and not is_placeholder
 }
 
 fn check_file(folder: grants.Readable, file: Str, limit: Size) -> List<Problem> fails io.Error {
@@ -183,12 +159,7 @@ fn check_file(folder: grants.Readable, file: Str, limit: Size) -> List<Problem> 
   }
 
   contents = folder.read(file, limit) catch e {
-    // A cancel says nothing about this trace, and would fail all the later reads too.
-    if e.reason is :canceled { fail e }
-
-    // If the caller's deadline passed during the read, that looks like a busy file, but the next
-    // wait fails. `tasks.is_canceled` would tell too, but every caller would have to grant `tasks`.
-    if e.reason is :busy { _ = folder.list_names(".") }
+    listing.fail_if_interrupted(folder, e)
     return [:unreadable(e)]
   }
 
@@ -249,24 +220,22 @@ fn describe_flaw(flaw: Flaw) -> Text {
 
 // The claims above are written in these terms.
 
-spec fn file_names(entries: [io.Entry]) -> [Text] {
-  entries
-    .filter(entry => entry.stat.kind is not :folder and not is_empty_and_hidden(entry))
-    .map(entry => entry.name)
-}
-
-// It's a regular file of zero bytes, and the last part of its path begins with a dot.
-spec fn is_empty_and_hidden(entry: io.Entry) -> Bool {
-  start = (entry.name.find_last('/') else -1) + 1
-  entry.stat.kind is :file and entry.stat.size == 0 and entry.name.bytes.get(start) == '.'
-}
-
 spec fn problems_for(violations: [Violation]) -> [Problem] {
   violations.map(violation => Problem.violation(violation))
 }
 
 spec fn findings_in(file: Text, problems: [Problem]) -> [Finding] {
   problems.map(problem => Finding { file, problem })
+}
+
+spec fn findings_for_unlisted(entries: [MapEntry<Text, io.Error>]) -> [Finding] {
+  entries.map(entry => Finding { file: entry.key, problem: :unreadable(entry.value) })
+}
+
+// They're the same findings, by path, and each file's are still in their order.
+spec fn is_sorted_by_file(sorted: [Finding], found: [Finding]) -> Bool {
+  keeps_ties(sorted, found, (a, b) => a.file < b.file)
+    and every at in 1..sorted.size { sorted[at - 1].file <= sorted[at].file }
 }
 
 // What the calls of `check_file` have returned, each under the name of its file.

@@ -168,7 +168,8 @@ test "whichever subfolders are locked, each is one finding, and all the rest is 
   for file in files { put(file, late) }
 
   // Inner ones come first, since they can't be reached afterward.
-  locked = ["m/deep/er", "m/deep", "m", "m.d", "z"].filter(_ => each(false, true))
+  folders: List<Text> = ["m/deep/er", "m/deep", "m", "m.d", "z"]
+  locked = folders.filter(_ => each(false, true))
   (how, names_its_files) = each(
     (Lock.shut, false),
     (Lock.names_only, false),
@@ -182,19 +183,17 @@ test "whichever subfolders are locked, each is one finding, and all the rest is 
   outermost = locked.filter(folder => not is_below_any(folder, locked))
   findings =
     traces.map(file => late_in(file)) + outermost.map(folder => unreadable(folder, :denied))
-  handle = if names_its_files {
-    grants.readable_files(".", files, 999)
-  } else {
-    grants.readable(".")
-  }
-
-  expect check_folder(handle) == Report {
+  expect check_folder(handle_on(files, names_its_files)) == Report {
     trace_count: traces.size,
     findings: findings.sorted_by(finding => finding.file[..]),
   }
 }
 
-fn is_below_any(path: Str, folders: [Str]) -> Bool {
+fn handle_on(files: List<Text>, names_its_files: Bool) -> grants.Readable {
+  if names_its_files { grants.readable_files(".", files, 999) } else { grants.readable(".") }
+}
+
+fn is_below_any(path: Str, folders: [Text]) -> Bool {
   folders.any(folder => path.starts_with("{folder}/"))
 }
 
@@ -248,13 +247,19 @@ test "whatever the disk does, a bad trace never passes" {
   expect report.findings.map(finding => finding.file) == ["a", "b"]
 }
 
-test "whatever the disk does, a trace in a subfolder is judged rightly or called unreadable" {
+test "whatever the disk does, a trace is judged rightly, or it or a folder above is unreadable" {
   files: List<Text> = ["a", "nightly/b", "nightly/deep/c"]
   for file in files { put(file, late) }
   report = simulate(() => check()) catch io.Error(_) { return }
-  expect report.findings.map(finding => finding.file) == files
+  paths = report.findings.map(finding => finding.file)
+  unlisted = paths.filter(path => not files.has(path))
+  expect unlisted.all(path => path is "nightly" | "nightly/deep")
+    and paths == Set.of(paths).keys().sorted()
+  expect files.all(file => paths.has(file) or is_below_any(file, unlisted))
+  expect report.trace_count == paths.size - unlisted.size
   for finding in report.findings {
-    expect finding == late_in(finding.file) or finding.problem is :unreadable(_)
+    expect files.has(finding.file) and finding == late_in(finding.file)
+      or finding.problem is :unreadable(_)
   }
 }
 
@@ -332,6 +337,52 @@ test "a read that stalls while the caller has time left is a finding, and doesn'
   put("b", late)
   report = simulate(replay: "lost_request(Fs.read, 1)", () => check())
   expect report.findings == [unreadable("a", :busy), late_in("b")]
+}
+
+// Calls 1 and 3 list the top folder, and 2 and 4 the subfolder.
+test "a deadline that passes while a subfolder is listed fails the call, even at the very end" {
+  put("nightly/a", late)
+  handle = handle_on(["nightly/a"], each(false, true))
+  expect simulate(replay: "lost_request(Fs.list_with_stat, 4)", () => {
+    tasks.limit_waits(1s, () => check_folder(handle))
+  }) fails io.Error { reason: :canceled, .. }
+}
+
+test "a subfolder that stalls while the caller has time left is a finding" {
+  put("nightly/a", late)
+  report = simulate(replay: "lost_request(Fs.list_with_stat, 2)", () => check())
+  expect report.findings == [unreadable("nightly", :busy), late_in("nightly/a")]
+}
+
+// A disk on which listing the subfolder "bad" fails, though it can be looked up.
+type DamagedDisk { reason: system.FsError }
+
+DamagedDisk is Fs {
+  fn list_with_stat(self, at: system.At) -> Fs.list_with_stat {
+    if at is :path(path) and path.display().ends_with("bad") { return :failed(@reason) }
+    Fs.list_with_stat(at)
+  }
+
+  forward begin, read, write, list, stat_path, prefetch, mkdir, mkdir_above, rename, remove
+}
+
+test "a subfolder that's still there is a finding, whatever stops its listing" {
+  reason = each(system.FsError.other, :too_many, :invalid, :missing, :busy)
+  put("bad/a", late)
+  put("z", late)
+  with Fs = DamagedDisk { reason } {
+    expect check_folder(grants.readable("."))
+      == Report { trace_count: 1, findings: [unreadable("bad", reason), late_in("z")] }
+  }
+}
+
+test "a subfolder that has gone by the time it's listed isn't a finding" {
+  put("a", good)
+  io.make_folders("scratch")
+  with_scratch = grants.readable(".").list(".")
+  io.remove("scratch")
+  Fs.list_with_stat.answer_next(:ok(with_scratch))
+  expect check() == Report { trace_count: 1, findings: [] }
 }
 
 fn messages() -> List<Text> { check().findings.map(finding => "{finding}") }

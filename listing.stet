@@ -1,0 +1,203 @@
+// Finds the traces in a folder and below it, and the subfolders that can't be listed.
+import grants
+import io
+
+// Both have paths inside the top folder, which is itself ".".
+pub data Listing { traces: List<Text> = [], unlisted: Map<Text, io.Error> = Map() }
+
+// What's directly in one folder.
+data Contents { traces: List<Text> = [], subfolders: List<Text> = [] }
+
+// Fails if the top folder can't be listed, or the task is canceled or out of time.
+pub fn list_files(folder: grants.Readable) -> Listing fails io.Error {
+  // It has all that a walk saw and nothing else, with the traces sorted and each there once.
+  claim if succeeds {
+    every file: Text {
+      result.traces.has(file) == any walk_files returned seen { seen.traces.has(file) }
+    }
+  }
+
+  claim if succeeds {
+    every path: Text {
+      result.unlisted.has(path) == any walk_files returned seen { seen.unlisted.has(path) }
+    }
+  }
+
+  claim if succeeds {
+    every path, error in result.unlisted {
+      any walk_files returned seen { seen.unlisted.get(path) == error }
+    }
+  }
+
+  claim if succeeds {
+    every at in 1..result.traces.size { result.traces[at - 1] < result.traces[at] }
+  }
+
+  claim fails == walk_files failed _
+
+  // A walk silently leaves out what's renamed under it, but one rename can't hide a file from two.
+  var listing = walk_files(folder)
+  again = walk_files(folder)
+  listing.traces.extend(again.traces)
+  listing.traces.sort()
+  listing.traces.dedup()
+  for path, error in again.unlisted { listing.unlisted[path] = error }
+  listing
+}
+
+fn walk_files(folder: grants.Readable) -> Listing fails io.Error {
+  claim fails == (walk_each_folder failed _ or walk_named_files failed _)
+  claim if succeeds {
+    last walk_each_folder returned seen and identical(result, seen)
+      or last walk_named_files returned named and identical(result, named)
+  }
+
+  if allows_any_name(folder, ".") { walk_each_folder(folder) } else { walk_named_files(folder) }
+}
+
+// `Readable.walk` would stop at the first subfolder that can't be listed.
+fn walk_each_folder(folder: grants.Readable) -> Listing fails io.Error {
+  claim fails == (list_folder(path: ".") failed _ or fail_if_interrupted failed _)
+  claim if succeeds { result.has_what_was_listed() }
+
+  var listing = Listing {}, waiting: List<Text> = ["."]
+  while waiting.pop() is some(path) {
+    invariant listing.has_what_was_listed()
+
+    contents = list_folder(folder, path) catch e {
+      if path == "." { fail e }
+      fail_if_interrupted(folder, e)
+      if not (e.reason is :missing and is_gone(folder, path)) { listing.unlisted[path] = e }
+      continue
+    }
+
+    listing.traces.extend(contents.traces)
+    waiting.extend(contents.subfolders)
+  }
+
+  listing
+}
+
+// A handle from `grants.readable_files` won't list the folders on the way to its files, so only
+// `Readable.walk` can find those. It starts again without each subfolder at which it stops.
+fn walk_named_files(folder: grants.Readable) -> Listing fails io.Error {
+  claim if succeeds {
+    last grants.Readable.walk returned entries and result.traces == traces_among(entries)
+  }
+
+  var unlisted = Map<Text, io.Error>()
+  loop {
+    entries = folder.walk(path => not unlisted.has(path)) catch e {
+      if e.path == "." or unlisted.has(e.path) { fail e }
+      fail_if_interrupted(folder, e)
+      unlisted[e.path] = e
+      continue
+    }
+
+    return Listing { traces: entries.filter(is_trace).map(entry => entry.name), unlisted }
+  }
+}
+
+fn list_folder(folder: grants.Readable, path: Str) -> Contents fails io.Error {
+  claim grants.Readable.list.calls.size == 1
+  claim before grants.Readable.list(_, name) { name == path }
+  claim every grants.Readable.list returned entries {
+    succeeds and result.traces == traces_among(entries).map(name => join(path, name))
+  }
+
+  entries = folder.list(path) catch e {
+    // One entry that can't be looked up, such as a dead mount, fails its whole folder's listing.
+    if e.reason is :canceled | :busy or not allows_any_name(folder, path) { fail e }
+    return look_up_each(folder, path) else fail e
+  }
+
+  Contents {
+    traces: entries.filter(is_trace).map(entry => join(path, entry.name)),
+    subfolders: entries
+      .filter(entry => entry.stat.kind == :folder)
+      .map(entry => join(path, entry.name)),
+  }
+}
+
+// An entry that can't be looked up is taken for a subfolder, and is reported when it can't be
+// listed. Returns none if there's no such entry, since then the folder itself was at fault.
+fn look_up_each(folder: grants.Readable, path: Str) -> Contents? fails io.Error {
+  var contents = Contents {}, has_bad_entry = false
+  for name in folder.list_names(path) {
+    below = join(path, name)
+    found = folder.stat(below) catch _ {
+      has_bad_entry = true
+      contents.subfolders.push(below)
+      continue
+    }
+
+    stat = found else continue
+    if stat.kind == :folder { contents.subfolders.push(below) }
+    if is_trace(io.Entry { name, stat }) { contents.traces.push(below) }
+  }
+
+  if has_bad_entry { contents } else { none }
+}
+
+// An empty hidden file, such as .gitkeep, is only there to keep its folder.
+fn is_trace(entry: io.Entry) -> Bool {
+  (above, below) = entry.name.cut_last('/')
+  is_placeholder =
+    entry.stat.kind == :file and entry.stat.size == 0 and (below else above).starts_with(".")
+  entry.stat.kind != :folder and not is_placeholder
+}
+
+fn join(path: Str, name: Str) -> Text {
+  if path == "." { name } else { "{path}/{name}" }
+}
+
+// It's false if the folder can't be entered, or the handle is restricted to certain names.
+fn allows_any_name(folder: grants.Readable, path: Str) -> Bool {
+  _ = folder.stat(join(path, "a name that ringreplay made up")) catch _ { return false }
+  true
+}
+
+fn is_gone(folder: grants.Readable, path: Str) -> Bool {
+  (folder.stat(path) is none) catch _ { false }
+}
+
+// A cancel or a deadline says nothing about one file or subfolder, and would fail the rest too.
+pub fn fail_if_interrupted(folder: grants.Readable, error: io.Error) fails io.Error {
+  claim fails
+    == (error.reason is :canceled or error.reason is :busy and grants.Readable.list_names failed _)
+
+  if error.reason is :canceled { fail error }
+
+  // If the caller's deadline passed during a call, that looks like a busy disk, but the next wait
+  // fails. `tasks.is_canceled` would tell too, but every caller would have to grant `tasks`.
+  if error.reason is :busy { _ = folder.list_names(".") }
+}
+
+// The claims above are written in these terms.
+
+// It has exactly the traces that were seen, and the subfolders that failed, unless they'd gone.
+spec fn Listing.has_what_was_listed(self) -> Bool {
+  (every list_folder returned contents {
+    every file in contents.traces { @traces.has(file) }
+  })
+    and (every file in @traces {
+      any list_folder returned contents { contents.traces.has(file) }
+    })
+    and (every list_folder(_, path) failed e { @unlisted.has(path) or e.reason is :missing })
+    and every path, error in @unlisted {
+      any list_folder(_, tried) failed e { tried == path and e == error }
+    }
+}
+
+spec fn traces_among(entries: [io.Entry]) -> [Text] {
+  entries.filter(entry => should_be_replayed(entry)).map(entry => entry.name)
+}
+
+// It's neither a folder, nor a regular file of zero bytes whose own name begins with a dot.
+spec fn should_be_replayed(entry: io.Entry) -> Bool {
+  start = (entry.name.find_last('/') else -1) + 1
+  entry.stat.kind is not :folder
+    and not (entry.stat.kind is :file
+      and entry.stat.size == 0
+      and entry.name.bytes.get(start) == '.')
+}
