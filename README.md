@@ -66,9 +66,11 @@ NOTES.md says how ties are settled.
 A rejected trace first gets the violations that the lines above its first bad line give as a trace of their own. Nothing on or below that line counts. The rest of the last good event's tick may have been lost, so two faults are left out: a `:never_fired` that was due on that very tick, and a `:fired_early` on that very tick.
 
 ## What's proved
-The proofs run from the folder's listing and each file's bytes to the report that you get. They take Stet's own library as given, including how it splits text into lines and words.
+The proofs run from each folder's entries and each file's bytes to the report that you get. They take Stet's own library as given, including how it splits text into lines and words.
 
-**The report** (ringreplay.stet). Every file that's listed, except an empty hidden one, is read once, whole, with your `max_trace_bytes` as the limit. The report has exactly each file's violations and any rejection, or that it has no events, or the reason that it couldn't be read, under that file's name, and one finding for each subfolder that couldn't be listed. They're sorted by path, however many there are. The call fails only if there's no trace and nothing to report, the listing as a whole fails, or a read is interrupted.
+**The listing** (listing.stet). Every subfolder that's seen is listed in its turn, whatever its name or depth, or else is reported or has gone. Every other entry is a trace, except an empty hidden file. With a handle from `grants.readable_files`, Stet's own walk finds the files, and is never told to leave out a subfolder that isn't reported.
+
+**The report** (ringreplay.stet). Every trace that's listed is read once, whole, with your `max_trace_bytes` as the limit. The report has exactly each file's violations and any rejection, or that it has no events, or the reason that it couldn't be read, under that file's name, and one finding for each subfolder that couldn't be listed. They're sorted by path, however many there are. The call fails only if there's no trace and nothing to report, the listing as a whole fails, or a read is interrupted. A report with no findings means that no subfolder's listing failed, unless it had gone, and that every trace which was listed was read, had an event and was replayed to its end.
 
 **A line** (event.stet, against the definitions in syntax.stet). One that isn't UTF-8 is malformed. Otherwise it's skipped exactly when it's blank or a comment. Any other line is read as the event that it spells, with its numbers and its timeout's name in full, and is malformed exactly when it spells none.
 
@@ -86,9 +88,10 @@ The proofs run from the folder's listing and each file's bytes to the report tha
 A printed finding begins with its file's name, and has no ASCII control character, so it's always one line. No index or sum in the package's own code can go out of range, and the compiler checks that the package can only read files.
 
 ## What's only tested
-- That the listing has every file in every subfolder, even if one is renamed meanwhile, and what happens to links, pipes and failing disks. Stet's `grants` keeps reads inside the folder, by a check at run time.
-- That a deadline which passes during a read fails the call, and isn't blamed on the trace.
+- That a trace which is renamed during the listing is still found, that the two kinds of handle are told apart, and that a path is put together rightly from its names.
+- That a locked subfolder is reported under its own path and doesn't fail the listing as a whole, and what happens to links, pipes and failing disks. Stet's `grants` keeps reads inside the folder, by a check at run time.
+- That a deadline which passes during a read or a listing fails the call, and isn't blamed on a trace or a subfolder.
 - The rest of a printed finding: its wording, its numbers and the timeout's name.
 - That a trace of a million lines, a folder with 100,000 findings, and a file that's too large for memory are handled. Speed and memory were only measured by hand.
 
-The replay is also compared with an independent model, on generated traces.
+The replay is also compared with an independent model, on generated traces with and without a bad line.

@@ -60,9 +60,15 @@ fn walk_each_folder(folder: grants.Readable) -> Listing fails io.Error {
   claim fails == (list_folder(path: ".") failed _ or fail_if_interrupted failed _)
   claim if succeeds { result.has_what_was_listed() }
 
+  // The harm: no folder is passed over, whatever its name or depth.
+  claim list_folder(path: ".") called
+  claim if succeeds { has_tried_each_subfolder([]) }
+
   var listing = Listing {}, waiting: List<Text> = ["."]
   while waiting.pop() is some(path) {
     invariant listing.has_what_was_listed()
+    invariant waiting == ["."] or list_folder(path: ".") called
+    invariant has_tried_each_subfolder(waiting)
 
     contents = list_folder(folder, path) catch e {
       if path == "." { fail e }
@@ -82,12 +88,17 @@ fn walk_each_folder(folder: grants.Readable) -> Listing fails io.Error {
 // `Readable.walk` can find those. It starts again without each subfolder at which it stops.
 fn walk_named_files(folder: grants.Readable) -> Listing fails io.Error {
   claim if succeeds {
-    last grants.Readable.walk returned entries and result.traces == traces_among(entries)
+    last walk_without returned entries and result.traces == traces_among(entries)
   }
+
+  claim if succeeds { has_just_the_failures(result.unlisted) } else { walk_without failed _ }
+  claim before walk_without(_, skipped) { has_just_the_failures(skipped) }
 
   var unlisted = Map<Text, io.Error>()
   loop {
-    entries = folder.walk(path => not unlisted.has(path)) catch e {
+    invariant has_just_the_failures(unlisted)
+
+    entries = walk_without(folder, unlisted) catch e {
       if e.path == "." or unlisted.has(e.path) { fail e }
       fail_if_interrupted(folder, e)
       unlisted[e.path] = e
@@ -98,11 +109,36 @@ fn walk_named_files(folder: grants.Readable) -> Listing fails io.Error {
   }
 }
 
+fn walk_without(folder: grants.Readable, skipped: Map<Text, io.Error>) -> List<io.Entry>
+    fails io.Error {
+  claim grants.Readable.walk.calls.size == 1
+  claim fails == grants.Readable.walk failed _
+  claim if succeeds {
+    last grants.Readable.walk returned entries and result == entries
+  }
+
+  folder.walk(path => {
+    // No other subfolder is passed over, whatever its name.
+    claim result or skipped.has(path)
+
+    not skipped.has(path)
+  })
+}
+
 fn list_folder(folder: grants.Readable, path: Str) -> Contents fails io.Error {
   claim grants.Readable.list.calls.size == 1
   claim before grants.Readable.list(_, name) { name == path }
   claim every grants.Readable.list returned entries {
-    succeeds and result.traces == traces_among(entries).map(name => join(path, name))
+    succeeds
+      and result.traces == traces_among(entries).map(name => join(path, name))
+      and every entry in entries {
+        if entry.stat.kind is :folder { result.subfolders.has(join(path, entry.name)) }
+      }
+  }
+
+  claim if succeeds {
+    grants.Readable.list returned _
+      or last look_up_each(_, path) returned some(found) and result == found
   }
 
   entries = folder.list(path) catch e {
@@ -122,8 +158,17 @@ fn list_folder(folder: grants.Readable, path: Str) -> Contents fails io.Error {
 // An entry that can't be looked up is taken for a subfolder, and is reported when it can't be
 // listed. Returns none if there's no such entry, since then the folder itself was at fault.
 fn look_up_each(folder: grants.Readable, path: Str) -> Contents? fails io.Error {
+  // Every name is looked up, and is only left out if it has gone or is an empty hidden file.
+  claim before grants.Readable.list_names(_, name) { name == path }
+  claim if succeeds and result is some(contents) {
+    last grants.Readable.list_names returned names and contents.accounts_for(path, names)
+  }
+
   var contents = Contents {}, has_bad_entry = false
-  for name in folder.list_names(path) {
+  names = folder.list_names(path)
+  for done, name in names {
+    invariant contents.accounts_for(path, names[..done])
+
     below = join(path, name)
     found = folder.stat(below) catch _ {
       has_bad_entry = true
@@ -158,6 +203,8 @@ fn allows_any_name(folder: grants.Readable, path: Str) -> Bool {
 }
 
 fn is_gone(folder: grants.Readable, path: Str) -> Bool {
+  claim result == grants.Readable.stat(_, path) returned none
+
   (folder.stat(path) is none) catch _ { false }
 }
 
@@ -183,10 +230,39 @@ spec fn Listing.has_what_was_listed(self) -> Bool {
     and (every file in @traces {
       any list_folder returned contents { contents.traces.has(file) }
     })
-    and (every list_folder(_, path) failed e { @unlisted.has(path) or e.reason is :missing })
+    and (after list_folder(_, path) failed _ {
+      @unlisted.has(path) or is_gone(path: path) returned true
+    })
     and every path, error in @unlisted {
       any list_folder(_, tried) failed e { tried == path and e == error }
     }
+}
+
+spec fn has_tried_each_subfolder(still_waiting: [Text]) -> Bool {
+  after list_folder returned contents {
+    every subfolder in contents.subfolders {
+      still_waiting.has(subfolder) or list_folder(path: subfolder) called
+    }
+  }
+}
+
+spec fn has_just_the_failures(unlisted: Map<Text, io.Error>) -> Bool {
+  (every walk_without failed e { unlisted.get(e.path) == e }) and every path, error in unlisted {
+    any walk_without failed e { e == error and e.path == path }
+  }
+}
+
+spec fn Contents.accounts_for(self, path: Str, names: [Text]) -> Bool {
+  every name in names {
+    below = join(path, name)
+    @subfolders.has(below) or any grants.Readable.stat(_, looked_up) returned found {
+      looked_up == below
+        and (found is none
+          or found is some(stat)
+            and stat.kind is not :folder
+            and (@traces.has(below) or not should_be_replayed(io.Entry { name, stat })))
+    }
+  }
 }
 
 spec fn traces_among(entries: [io.Entry]) -> [Text] {

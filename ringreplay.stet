@@ -103,6 +103,16 @@ pub fn check_folder(
   // The harm: nothing that's wrong with a trace that was read is missing from the report.
   claim if succeeds { has_all_that_was_read(result.findings) }
 
+  // And a report is only clean if each subfolder was listed, and each trace was read and clean.
+  claim if succeeds and result.findings.is_empty() {
+    last list_files returned listed
+      and listed.unlisted.is_empty()
+      and grants.Readable.read never failed
+      and every grants.Readable.read returned contents {
+        if check_contents(contents) returns problems { problems.is_empty() }
+      }
+  }
+
   Listing { traces, unlisted } = list_files(folder)
   if traces.is_empty() and unlisted.is_empty() { fail NoTraces {} }
 
@@ -111,6 +121,7 @@ pub fn check_folder(
     invariant check_file.calls.size == at and check_file never failed
     invariant findings == findings_so_far(traces)
     invariant has_all_that_was_read(findings)
+    invariant if findings.is_empty() { grants.Readable.read never failed }
 
     problems = check_file(folder, trace, max_trace_bytes)
     spec earlier = findings

@@ -49,6 +49,22 @@ test "no subfolder is passed over, whatever its name or depth" {
   expect check() == Report { trace_count: 1, findings: [late_in("{folder}/a")] }
 }
 
+test "a bad trace in a subfolder isn't hidden by a good one above" {
+  put("good", "0 tick")
+  put("archive/run", "0 fire x")
+  expect check().trace_count == 2
+  expect messages() == ["archive/run:1: timeout x fired on tick 0, but hadn't been armed"]
+}
+
+// Generated texts lean toward the strings in the code, so this tries any name that it singles out.
+test "no subfolder is passed over by either kind of handle" (name: Text, names_its_files: Bool) {
+  if name is "" | "." | ".." or name.has('/') or name.has('\0') or name.size > 255 { return }
+  files: List<Text> = ["{name}/a", "{name}/b/{name}/c"]
+  for file in files { put(file, late) }
+  expect check_folder(handle_on(files, names_its_files)).findings
+    == files.map(file => late_in(file))
+}
+
 test "findings are sorted by their files' whole paths" {
   for file in ["a0", "a/x", "a.log", "a-b/y", "B"] { put(file, late) }
   expect check().findings.map(finding => finding.file) == ["B", "a-b/y", "a.log", "a/x", "a0"]
