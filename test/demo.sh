@@ -50,6 +50,21 @@ run.trace:1: timeout ghost fired on tick 0, but hadn't been armed
 2 findings in 2 traces
 END
 
+# A run may die before its first event or in the middle of a character, and a subfolder may be too
+# deep to list. None of that hides a bad timeout.
+mkdir "$work/cut"
+touch "$work/cut/.gitkeep" "$work/cut/empty"
+printf '0 timeout a completions=0 ticks=5\n5 fire a\n6 fire a\n# caf\303' > "$work/cut/run"
+mkdir -p "$work/cut/$(awk 'BEGIN { for (i = 0; i < 25; i++) printf "%0200d/", 0 }')"
+"$work/demo" "$work/cut" | sed 's|^[0/]*:|DEEP:|' > "$work/printed"
+diff - "$work/printed" <<'END'
+DEEP: the path or the operation is invalid
+empty: trace has no events
+run:3: timeout a fired on tick 6, but had already fired at line 2
+run:4: trace rejected: this line isn't a well-formed event
+4 findings in 2 traces
+END
+
 # All the timeouts are pending at once and wait for the last completion, so a replay that visited
 # each of them at each completion would take minutes.
 mkdir "$work/large"
