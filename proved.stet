@@ -176,8 +176,6 @@ pub proof fn second_firing_survives_a_cut(trace: Recording, armed: Int, first: I
   claim any found in find_violations_if_cut_short(trace) {
     found.line == events[second].line and found.fault is :fired_again(_)
   }
-
-  second_firing_is_reported(trace, armed, first, second)
 }
 
 // So is a timeout that was due before the last good tick, never fired and wasn't canceled in time.
@@ -197,13 +195,9 @@ pub proof fn lost_timeout_survives_a_cut(trace: Recording, armed: Int, expired: 
   }
 
   if not is_overdue(events, armed, last) { due_by_expiry(events, armed, expired) }
-  prove rules.due_tick(events, armed) < events[last].tick
   if rules.first_timely_cancel(events, armed, events.size) is some(cancel) {
     timely_cancel_is_before_expiry(events, armed, cancel)
   }
-
-  prove rules.first_firing(events, armed, events.size) is none
-  prove rules.fault_at(events, armed) is some(:never_fired(due)) and due < events[last].tick
 }
 
 // No timeout is blamed for what the lost events could have put right: however the run went on, it
@@ -229,7 +223,6 @@ pub proof fn cut_blames_no_innocent_timeout(trace: Recording, whole: Recording, 
       }
     } else {
       bad_firing_stays_wrong(events, whole.events, at)
-      prove rules.fault_at(whole.events, at) is not none
     }
   }
 }
@@ -303,12 +296,11 @@ proof fn due_after_more_events(events: [Event], whole: [Event], armed: Int) {
     == min(rules.due_tick(events, armed), last_tick)
 
   spec lost = whole[events.size..]
-  prove whole[armed..] == events[armed..] + lost
   prove rules.completion_ticks(whole[armed..])
     == rules.completion_ticks(events[armed..]) + rules.completion_ticks(lost)
-  prove every tick in rules.completion_ticks(lost) { tick >= last_tick }
 }
 
+// In the whole trace, it's reported at its first firing, or else still at its arming.
 proof fn lost_timeout_stays_wrong(events: [Event], whole: [Event], armed: Int) {
   require recording.is_valid(whole), 0 <= armed < events.size <= whole.size
   require whole[..events.size] == events
@@ -318,24 +310,13 @@ proof fn lost_timeout_stays_wrong(events: [Event], whole: [Event], armed: Int) {
   claim rules.fault_at(whole, rules.first_firing(whole, armed, whole.size) else armed) is not none
 
   due_after_more_events(events, whole, armed)
-  prove rules.first_firing(events, armed, events.size) is none
-  prove rules.first_timely_cancel(events, armed, events.size) is none
-  if rules.first_firing(whole, armed, whole.size) is some(fired) {
-    prove not rules.is_firing(events, armed, fired)
-    prove fired >= events.size
-    prove whole[fired].action is :fire(name)
-      and whole[..fired].find_where(earlier => earlier.arms(name)) == armed
-  }
 
+  // Its deadline had passed, so a later firing is late and a later cancel isn't in time.
   if rules.first_timely_cancel(whole, armed, whole.size) is some(cancel) {
     prove not rules.is_timely_cancel(events, armed, cancel)
-    if cancel < events.size {
-      prove whole[armed..cancel] == events[armed..cancel]
-    } else {
+    if cancel >= events.size {
       prove whole[armed..cancel] == events[armed..] + whole[events.size..cancel]
     }
-
-    prove false
   }
 }
 
@@ -347,17 +328,7 @@ proof fn bad_firing_stays_wrong(events: [Event], whole: [Event], fired: Int) {
 
   claim rules.fault_at(whole, fired) is not none
 
-  prove whole[..fired] == events[..fired]
-
   :fire(name) = events[fired].action else return
   armed = events[..fired].find_where(earlier => earlier.arms(name)) else return
   due_after_more_events(events, whole, armed)
-  if rules.first_firing(events, armed, fired) is some(first) {
-    prove rules.is_firing(whole, armed, first)
-  }
-
-  if rules.first_timely_cancel(events, armed, fired) is some(cancel) {
-    prove whole[armed..cancel] == events[armed..cancel]
-    prove rules.is_timely_cancel(whole, armed, cancel)
-  }
 }
