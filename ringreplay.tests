@@ -279,6 +279,13 @@ test "whatever the disk does, a trace is judged rightly, or it or a folder above
   }
 }
 
+test "a trace whose lookup fails in just one listing isn't also called a subfolder" {
+  put("a", late)
+  faults = "error(Fs.list_with_stat, 1, failed(other)), error(Fs.stat_path, 3, failed(other))"
+  expect simulate(replay: faults, () => check())
+    == Report { trace_count: 1, findings: [late_in("a")] }
+}
+
 // A disk on which someone else renames a file or a folder, during one of the listings.
 type RenamingDisk { from: Text, to: Text, listings_before: Int }
 
