@@ -68,7 +68,7 @@ A rejected trace first gets the violations that the lines above its first bad li
 ## What's proved
 The proofs run from each folder's entries and each file's bytes to the report that you get. They take Stet's own library as given, including how it splits text into lines and words.
 
-**The listing** (listing.stet). Every subfolder that's seen is listed in its turn, whatever its name or depth, or else is reported or has gone. Every other entry is a trace, except an empty hidden file. With a handle from `grants.readable_files`, Stet's own walk finds the files, and is never told to leave out a subfolder that isn't reported.
+**The listing** (listing.stet). Every subfolder that's seen is listed in its turn, whatever its name or depth, or else is reported or has gone. An entry that can't be looked up is reported too. Every other entry is a trace, except an empty hidden file. With a handle from `grants.readable_files`, Stet's own walk finds the files, and is never told to leave out a subfolder that isn't reported.
 
 **The report** (ringreplay.stet). Every trace that's listed is read once, whole, with your `max_trace_bytes` as the limit. The report has exactly each file's violations and any rejection, or that it has no events, or the reason that it couldn't be read, under that file's name, and one finding for each subfolder that couldn't be listed. They're sorted by path, however many there are. The call fails only if there's no trace and nothing to report, the listing as a whole fails, or a read is interrupted. A report with no findings means that no subfolder's listing failed, unless it had gone, and that every trace which was listed was read, had an event and was replayed to its end.
 

@@ -2,15 +2,20 @@
 import grants
 import io
 
-// Both have paths inside the top folder, which is itself ".".
+// Both have paths inside the top folder, which is itself ".". An entry that can't be looked up may
+// be a subfolder, so it's among the `unlisted`.
 pub data Listing { traces: List<Text> = [], unlisted: Map<Text, io.Error> = Map() }
 
-// What's directly in one folder.
-data Contents { traces: List<Text> = [], subfolders: List<Text> = [] }
+// What's directly in one folder. An entry that can't be looked up is `unknown`.
+data Contents {
+  traces: List<Text> = [],
+  subfolders: List<Text> = [],
+  unknown: Map<Text, io.Error> = Map(),
+}
 
 // Fails if the top folder can't be listed, or the task is canceled or out of time.
 pub fn list_files(folder: grants.Readable) -> Listing fails io.Error {
-  // It has all that a walk saw and nothing else, with the traces sorted and each there once.
+  // It has all that a walk saw and nothing else, with the traces sorted and each path there once.
   claim if succeeds {
     every file: Text {
       result.traces.has(file) == any walk_files returned seen { seen.traces.has(file) }
@@ -19,7 +24,9 @@ pub fn list_files(folder: grants.Readable) -> Listing fails io.Error {
 
   claim if succeeds {
     every path: Text {
-      result.unlisted.has(path) == any walk_files returned seen { seen.unlisted.has(path) }
+      result.unlisted.has(path)
+        == (not result.traces.has(path)
+          and any walk_files returned seen { seen.unlisted.has(path) })
     }
   }
 
@@ -41,8 +48,30 @@ pub fn list_files(folder: grants.Readable) -> Listing fails io.Error {
   listing.traces.extend(again.traces)
   listing.traces.sort()
   listing.traces.dedup()
-  for path, error in again.unlisted { listing.unlisted[path] = error }
+  listing.add_unlisted(again.unlisted)
+  listing.settle_lookups()
   listing
+}
+
+fn Listing.add_unlisted(edit self, more: Map<Text, io.Error>) {
+  claim @traces == old @traces
+  claim every path: Text {
+    @unlisted.get(path) == (more.get(path) else (old @unlisted).get(path))
+  }
+
+  for path, error in more { @unlisted[path] = error }
+}
+
+// What one walk couldn't look up may have turned out to be a file in the other.
+fn Listing.settle_lookups(edit self) {
+  claim @traces == old @traces
+  claim every path: Text {
+    @unlisted.get(path) == if @traces.has(path) { none } else { (old @unlisted).get(path) }
+  }
+
+  if @unlisted.is_empty() { return }
+  files = Set.of(@traces)
+  @unlisted.retain((path, _) => not files.has(path))
 }
 
 fn walk_files(folder: grants.Readable) -> Listing fails io.Error {
@@ -78,6 +107,7 @@ fn walk_each_folder(folder: grants.Readable) -> Listing fails io.Error {
     }
 
     listing.traces.extend(contents.traces)
+    listing.add_unlisted(contents.unknown)
     waiting.extend(contents.subfolders)
   }
 
@@ -130,6 +160,7 @@ fn list_folder(folder: grants.Readable, path: Str) -> Contents fails io.Error {
   claim before grants.Readable.list(_, name) { name == path }
   claim every grants.Readable.list returned entries {
     succeeds
+      and result.unknown.is_empty()
       and result.traces == traces_among(entries).map(name => join(path, name))
       and every entry in entries {
         if entry.stat.kind is :folder { result.subfolders.has(join(path, entry.name)) }
@@ -138,7 +169,7 @@ fn list_folder(folder: grants.Readable, path: Str) -> Contents fails io.Error {
 
   claim if succeeds {
     grants.Readable.list returned _
-      or last look_up_each(_, path) returned some(found) and result == found
+      or last look_up_each(_, path) returned some(found) and identical(result, found)
   }
 
   entries = folder.list(path) catch e {
@@ -155,8 +186,7 @@ fn list_folder(folder: grants.Readable, path: Str) -> Contents fails io.Error {
   }
 }
 
-// An entry that can't be looked up is taken for a subfolder, and is reported when it can't be
-// listed. Returns none if there's no such entry, since then the folder itself was at fault.
+// Returns none if every entry can be looked up, since then the folder itself was at fault.
 fn look_up_each(folder: grants.Readable, path: Str) -> Contents? fails io.Error {
   // Every name is looked up, and is only left out if it has gone or is an empty hidden file.
   claim before grants.Readable.list_names(_, name) { name == path }
@@ -164,15 +194,14 @@ fn look_up_each(folder: grants.Readable, path: Str) -> Contents? fails io.Error 
     last grants.Readable.list_names returned names and contents.accounts_for(path, names)
   }
 
-  var contents = Contents {}, has_bad_entry = false
+  var contents = Contents {}
   names = folder.list_names(path)
   for done, name in names {
     invariant contents.accounts_for(path, names[..done])
 
     below = join(path, name)
-    found = folder.stat(below) catch _ {
-      has_bad_entry = true
-      contents.subfolders.push(below)
+    found = folder.stat(below) catch e {
+      contents.unknown[below] = e
       continue
     }
 
@@ -181,7 +210,7 @@ fn look_up_each(folder: grants.Readable, path: Str) -> Contents? fails io.Error 
     if is_trace(io.Entry { name, stat }) { contents.traces.push(below) }
   }
 
-  if has_bad_entry { contents } else { none }
+  if contents.unknown.is_empty() { none } else { contents }
 }
 
 // An empty hidden file, such as .gitkeep, is only there to keep its folder.
@@ -225,7 +254,8 @@ pub fn fail_if_interrupted(folder: grants.Readable, error: io.Error) fails io.Er
 // It has exactly the traces that were seen, and the subfolders that failed, unless they'd gone.
 spec fn Listing.has_what_was_listed(self) -> Bool {
   (every list_folder returned contents {
-    every file in contents.traces { @traces.has(file) }
+    (every file in contents.traces { @traces.has(file) })
+      and every path, _ in contents.unknown { @unlisted.has(path) }
   })
     and (every file in @traces {
       any list_folder returned contents { contents.traces.has(file) }
@@ -234,7 +264,8 @@ spec fn Listing.has_what_was_listed(self) -> Bool {
       @unlisted.has(path) or is_gone(path: path) returned true
     })
     and every path, error in @unlisted {
-      any list_folder(_, tried) failed e { tried == path and e == error }
+      (any list_folder(_, tried) failed e { tried == path and e == error })
+        or any list_folder returned contents { contents.unknown.get(path) == error }
     }
 }
 
@@ -255,13 +286,15 @@ spec fn has_just_the_failures(unlisted: Map<Text, io.Error>) -> Bool {
 spec fn Contents.accounts_for(self, path: Str, names: [Text]) -> Bool {
   every name in names {
     below = join(path, name)
-    @subfolders.has(below) or any grants.Readable.stat(_, looked_up) returned found {
-      looked_up == below
-        and (found is none
-          or found is some(stat)
-            and stat.kind is not :folder
-            and (@traces.has(below) or not should_be_replayed(io.Entry { name, stat })))
-    }
+    @subfolders.has(below)
+      or @unknown.has(below)
+      or any grants.Readable.stat(_, looked_up) returned found {
+        looked_up == below
+          and (found is none
+            or found is some(stat)
+              and stat.kind is not :folder
+              and (@traces.has(below) or not should_be_replayed(io.Entry { name, stat })))
+      }
   }
 }
 

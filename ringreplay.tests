@@ -272,7 +272,10 @@ test "whatever the disk does, a trace is judged rightly, or it or a folder above
   expect unlisted.all(path => path is "nightly" | "nightly/deep")
     and paths == Set.of(paths).keys().sorted()
   expect files.all(file => paths.has(file) or is_below_any(file, unlisted))
-  expect report.trace_count == paths.size - unlisted.size
+
+  // A file isn't counted if neither listing could tell that it's a file, and then it's unreadable.
+  replayed = report.findings.count(finding => finding.problem is :violation(_))
+  expect replayed <= report.trace_count <= paths.size - unlisted.size
   for finding in report.findings {
     expect files.has(finding.file) and finding == late_in(finding.file)
       or finding.problem is :unreadable(_)
@@ -284,6 +287,20 @@ test "a trace whose lookup fails in just one listing isn't also called a subfold
   faults = "error(Fs.list_with_stat, 1, failed(other)), error(Fs.stat_path, 3, failed(other))"
   expect simulate(replay: faults, () => check())
     == Report { trace_count: 1, findings: [late_in("a")] }
+}
+
+test "a file that no listing can look up is reported once, with that reason, and isn't counted" {
+  for file in ["runs/a", "runs/b"] { put(file, late) }
+  Fs.denied.push("runs/a")
+  expect check()
+    == Report { trace_count: 1, findings: [unreadable("runs/a", :denied), late_in("runs/b")] }
+}
+
+test "a file whose one lookup fails gets that reason, if the other listing misses its folder" {
+  put("runs/a", late)
+  faults = "error(Fs.list_with_stat, 2, failed(other)), error(Fs.stat_path, 3, failed(other)), lost_request(Fs.list_with_stat, 4)"
+  expect simulate(replay: faults, () => check()).findings
+    == [unreadable("runs", :busy), unreadable("runs/a", :other)]
 }
 
 // A disk on which someone else renames a file or a folder, during one of the listings.
