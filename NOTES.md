@@ -4,9 +4,9 @@
 There are none.
 
 ## Rules that must always hold
-Rules 1 to 4 are about a trace that can be read and isn't rejected.
+Rules 1 to 4, 11 and 13 are about a trace that can be read and isn't rejected. Each arming is a timeout of its own, and a firing, a cancel or an update belongs to the latest arming of its name above it.
 
-1. A timeout is due on the earlier of two ticks: that of the Nth completion after its arming, and its arming tick plus T. If it fires on any other tick, I'm told, with the file and the line.
+1. A timeout is due on the earlier of two ticks: that of the Nth completion after its arming, and its arming tick plus T. Once an update has taken effect, N and T are those of the last one that did, and count from it. If it fires on any other tick, I'm told, with the file and the line.
 2. A timeout that fires twice is always reported.
 3. A timeout that never fires, although its deadline passed within the trace, is always reported.
 4. A timeout that was canceled before its deadline is never expected to fire, and one that behaved is never reported.
@@ -16,18 +16,25 @@ Rules 1 to 4 are about a trace that can be read and isn't rejected.
 8. A timeout that fires twice above a trace's first bad line is always reported, and so is one that was due before the last good tick, never fired and wasn't canceled in time.
 9. No timeout is blamed for what the lost rest of the last good tick could have put right.
 10. A report with no findings means that every trace in the folder and below it was read, had an event and was replayed to its end.
+11. In a trace with no findings, every arming fired exactly once, on its due tick, or was canceled in time and never fired, or is the last of its name and isn't yet due when the trace ends.
+12. A name that fires more often than it's armed is always reported, however often it's updated.
+13. An update that comes too late never excuses a late or missing firing.
 
 ## Other rules
 - A trace that isn't rejected holds the whole of its last tick, so a timeout that's due then and hasn't fired is reported.
 - A cancel is too late once T ticks have elapsed, so the timeout still has to fire. But a cancel on a line above the Nth completion is in time, even on the same tick.
 - A firing may be recorded above the Nth completion, on the same tick, since only ticks are compared.
 - With N = 0, only T counts, as in io_uring.
-- A trace that arms a name again is rejected at that line. Otherwise a second firing of the old timeout could pass for the first firing of the new one.
+- A name may be armed any number of times. If its timeout has neither fired nor been canceled in time by then, that one gets one violation: it never fired, if it was due on a tick before the new arming's, and otherwise it was still waiting. The second is reported even on the last good tick above a bad line.
+- Completions count for every timeout that's armed above them, even once its name has passed on.
+- A firing is never put down to an earlier holder of its name, so a stale one on the new timeout's due tick passes if the new one never fires.
+- An update takes effect if its timeout hasn't fired or been canceled in time, and it's in time by the same test as a cancel, ties included. Any other update, or one whose name hasn't been armed above it, only shows that time has passed.
+- A timeout that never fired, or was still waiting, is reported with the line and tick of its last update that took effect, or else of its arming.
 - A file of over 1 GiB is reported as unreadable, unless the caller gives another `max_trace_bytes`.
 - Completions aren't matched with submissions. One with no submission still counts, and so does each of several for one submission.
-- A timeout's firing or cancel isn't a completion for other timeouts.
+- A timeout's firing, cancel or update isn't a completion for other timeouts.
 - A cancel does nothing if its timeout hasn't been armed, and it doesn't excuse a firing above it.
-- If a timeout fires early and the trace ends before its Nth completion, the due tick that's reported is its arming tick plus T.
+- If a timeout fires early and the trace ends before its Nth completion, the due tick that's reported is T after its last update that took effect, or else after its arming.
 - A line ends with LF or CR LF. A comment with a CR in the middle is malformed, since it could hide events.
 - A line that a crash cut short is taken as it stands if it's still well formed, as `6 fire a` is when it was to be `6 fire ab`.
 - A hidden link or pipe is a trace, and so is an empty file that's only in a hidden folder. Whether a hidden file is empty is judged when it's listed.
