@@ -7,6 +7,7 @@ pub type Few = Int where 0 <= it <= 3
 pub type Step = wait(Few) | submit | complete | arm(Name, Few, Few) | cancel(Name) | fire(Name)
 
 pub data ModelTimeout {
+  name: Name,
   armed_line: Int,
   armed_tick: Int,
   expiry: Int,
@@ -14,18 +15,23 @@ pub data ModelTimeout {
   became_due: Int? = none,
   cancel_line: Int? = none,
   firings: List<(Int, Int)> = [],  // each one's line and tick
+  lost_name: (Int, Int)? = none,   // the line and tick on which its name was armed again
 }
 
 pub data Model {
   is_cut_short: Bool,  // the run went on during the tick `now`, but that part of its trace is lost
   now: Int = 0,
   lines: List<Text> = [],
-  timeouts: Map<Name, ModelTimeout> = Map(),
+  timeouts: List<ModelTimeout> = [],
   found: List<Violation> = [],
 }
 
 fn Model.report(edit self, line: Int, tick: Int, name: Name, fault: Fault) {
   @found.push(Violation { line, tick: u64(tick), timeout: name.name, fault })
+}
+
+fn Model.holder(self, name: Name) -> edit ModelTimeout? {
+  @timeouts.last_where(timeout => timeout.name == name)
 }
 
 fn Model.take_step(edit self, step: Step) {
@@ -39,29 +45,31 @@ fn Model.take_step(edit self, step: Step) {
     :submit => @lines.push("{now} submit x")
     :complete => {
       @lines.push("{now} complete x")
-      for _, edit timeout in @timeouts {
+      for edit timeout in @timeouts {
         timeout.completions_left -= 1
         if timeout.completions_left == 0 and timeout.became_due is none { timeout.became_due = now }
       }
     }
-    :arm(name, completions, ticks) => if not @timeouts.has(name) {
+    :arm(name, completions, ticks) => {
       @lines.push("{now} timeout {name.name} completions={completions} ticks={ticks}")
-      @timeouts[name] = ModelTimeout {
+      if edit @holder(name) is some(earlier) { earlier.lost_name = (line, now) }
+      @timeouts.push(ModelTimeout {
+        name,
         armed_line: line,
         armed_tick: now,
         expiry: now + ticks,
         completions_left: completions,
-      }
+      })
     }
     :cancel(name) => {
       @lines.push("{now} cancel {name.name}")
-      if edit @timeouts.get(name) is some(timeout) and timeout.became_due is none {
+      if edit @holder(name) is some(timeout) and timeout.became_due is none {
         timeout.cancel_line = timeout.cancel_line else line
       }
     }
     :fire(name) => {
       @lines.push("{now} fire {name.name}")
-      if edit @timeouts.get(name) is some(timeout) {
+      if edit @holder(name) is some(timeout) {
         timeout.firings.push((line, now))
       } else {
         @report(line, now, name, :never_armed)
@@ -69,16 +77,21 @@ fn Model.take_step(edit self, step: Step) {
     }
   }
 
-  for _, edit timeout in @timeouts {
+  for edit timeout in @timeouts {
     if timeout.became_due is none and @now >= timeout.expiry { timeout.became_due = timeout.expiry }
   }
 }
 
-fn Model.judge(edit self, name: Name, timeout: ModelTimeout) {
+fn Model.judge(edit self, timeout: ModelTimeout) {
+  name = timeout.name
   due = timeout.became_due else timeout.expiry
   if timeout.firings.is_empty() {
+    if timeout.cancel_line is not none { return }
     may_yet_fire = @is_cut_short and due == @now
-    if timeout.became_due is not none and timeout.cancel_line is none and not may_yet_fire {
+    if timeout.lost_name is some((rearm_line, rearm_tick)) {
+      fault: Fault = if due < rearm_tick { :never_fired(due) } else { :still_waiting(rearm_line) }
+      @report(timeout.armed_line, timeout.armed_tick, name, fault)
+    } else if timeout.became_due is not none and not may_yet_fire {
       @report(timeout.armed_line, timeout.armed_tick, name, :never_fired(due))
     }
 
@@ -104,7 +117,7 @@ fn Model.judge(edit self, name: Name, timeout: ModelTimeout) {
 pub fn run(steps: [Step], is_cut_short: Bool = false) -> Model {
   var model = Model { is_cut_short }
   for step in steps { model.take_step(step) }
-  for name, timeout in copy model.timeouts { model.judge(name, timeout) }
+  for timeout in copy model.timeouts { model.judge(timeout) }
   model.found.sort_by(violation => violation.line)
   model
 }

@@ -2,13 +2,10 @@
 import ./event { Event }
 
 // The events of one trace, in the order in which they were recorded.
-pub type Recording { pub readonly events: List<Event> = [], armed: Set<Text> = Set() }
+pub type Recording { pub readonly events: List<Event> = [] }
   claim is_valid(@events)
-  claim every name: Str {
-    @armed.has(name) == any earlier in @events { earlier.arms(name) }
-  }
 
-pub type Flaw = malformed | ticks_go_backwards(from: u64, to: u64) | name_reused(Text)
+pub type Flaw = malformed | ticks_go_backwards(from: u64, to: u64)
 
 pub data BadLine { line: Int, flaw: Flaw }
 
@@ -58,7 +55,7 @@ fn Recording.add_line(edit self, line: Int, content: [u8]) fails BadLine {
 fn Recording.add(edit self, take next: Event) fails BadLine {
   proved require every earlier in @events { earlier.line < next.line }
 
-  claim fails == (is_behind(old next, old @events) or reuses_name(old next, old @events))
+  claim fails == is_behind(old next, old @events)
   claim @events == if succeeds { old @events + [old next] } else { old @events }
   claim if fails BadLine { line, flaw } {
     line == old next.line
@@ -70,27 +67,16 @@ fn Recording.add(edit self, take next: Event) fails BadLine {
     fail BadLine { line: next.line, flaw: :ticks_go_backwards(last.tick, next.tick) }
   }
 
-  if next.action is :arm(request) {
-    // If a name could be reused, a timeout's second firing could pass for its successor's first.
-    if @armed.has(request.name) {
-      fail BadLine { line: next.line, flaw: :name_reused(request.name) }
-    }
-
-    @armed.add(request.name)
-  }
-
   @events.push(next)
 }
 
 // The claims above are written in these terms.
 
-// Lines rise, ticks never fall, and no name is armed twice.
+// Lines rise, and ticks never fall.
 pub spec fn is_valid(events: [Event]) -> Bool {
   every j in 0..events.size {
     every i in 0..j {
-      events[i].line < events[j].line
-        and events[i].tick <= events[j].tick
-        and not (events[j].action is :arm(request) and events[i].arms(request.name))
+      events[i].line < events[j].line and events[i].tick <= events[j].tick
     }
   }
 }
@@ -111,10 +97,6 @@ spec fn is_behind(next: Event, events: [Event]) -> Bool {
   any earlier in events { next.tick < earlier.tick }
 }
 
-spec fn reuses_name(next: Event, events: [Event]) -> Bool {
-  next.action is :arm(request) and any earlier in events { earlier.arms(request.name) }
-}
-
 spec fn goes_backwards(lines: [[u8]], index: Int) -> Bool {
   event_on(lines, index) is some(next) and is_behind(next, events_above(lines, index))
 }
@@ -126,7 +108,6 @@ spec fn describes(flaw: Flaw, on_line: Event?, events: [Event]) -> Bool {
     :malformed => false
     :ticks_go_backwards(from, to) =>
       events.last() is some(last) and from == last.tick and to == next.tick and to < from
-    :name_reused(name) => next.arms(name) and any earlier in events { earlier.arms(name) }
   }
 }
 
@@ -135,5 +116,5 @@ spec fn is_bad(lines: [[u8]], index: Int) -> Bool {
   text = lines[index].utf8() else return true
   if event.is_ignored(text) { return false }
   next = event_on(lines, index) else return true
-  is_behind(next, events_above(lines, index)) or reuses_name(next, events_above(lines, index))
+  is_behind(next, events_above(lines, index))
 }

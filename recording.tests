@@ -44,14 +44,15 @@ test "a rejection has the tick of the event above, and the line's own, however l
     == BadLine { line: 3, flaw: :ticks_go_backwards(18446744073709551615, 18446744073709551614) }
 }
 
-test "a name can't be armed twice, even after its timeout has fired" {
+test "a name may be armed again, whether or not its timeout has fired" {
   text = """
     0 timeout a completions=0 ticks=1
     1 fire a
     1 timeout a completions=0 ticks=1
+    1 timeout a completions=0 ticks=1
     """
 
-  expect parse(text).bad_line == BadLine { line: 3, flaw: :name_reused("a") }
+  expect event_lines(text) == [1, 2, 3, 4]
 }
 
 test "the first bad line is the one that's reported" {

@@ -12,6 +12,7 @@ pub type Fault =
   | fired_early(due: i128)
   | fired_late(due: i128)
   | never_fired(due: i128)
+  | still_waiting(rearm_line: Int)
   | fired_again(first_line: Int)
   | fired_after_cancel(cancel_line: Int)
   | never_armed
@@ -26,10 +27,16 @@ data Timeout {
   completions_before: Size,   // how many had arrived when it was armed
   fired_at: Size? = none,     // the position of its first firing
   canceled_at: Size? = none,  // the position of the first cancel that came before its deadline
+  rearmed_at: Size? = none,   // the position of the next arming of its name
 }
 
 // What the first pass learns.
-data History { completion_ticks: List<u64> = [], timeouts: Map<Text, Timeout> = Map() }
+data History {
+  completion_ticks: List<u64> = [],
+  timeouts: List<Timeout> = [],      // one for each arming
+  holders: Map<Text, Size> = Map(),  // for each name, which of those has it now
+  owners: List<Size?> = [],          // for each event, which of those it belongs to
+}
 
 // Returns the trace's violations in the order of their lines.
 pub fn find_violations(trace: Recording) -> List<Violation> {
@@ -96,6 +103,7 @@ fn Violation.depends_on_rest_of(self, tick: u64) -> Bool {
   match @fault {
     :never_fired(due) => due == tick
     :fired_early(_) => @tick == tick
+    :still_waiting(_) => false
     :fired_late(_) | :fired_again(_) | :fired_after_cancel(_) | :never_armed => false
   }
 }
@@ -106,22 +114,33 @@ fn History.note(edit self, events: [Event], at: Size) {
   claim @covers(events, at + 1)
 
   next = events[at]
-  match next.action {
-    :tick | :submit => {}
-    :complete => @completion_ticks.push(next.tick)
-    :arm(request) => @timeouts[request.name] = Timeout {
+  if next.action is :complete { @completion_ticks.push(next.tick) }
+
+  var owner = if next.timeout_name() is some(name) { @holders.get(name) } else { none }
+  if owner is some(index) { @timeouts[index].note(events, at, @completion_ticks.size) }
+  if next.action is :arm(request) {
+    owner = @timeouts.size
+    @holders[request.name] = @timeouts.size
+    @timeouts.push(Timeout {
       armed_at: at,
       expiry: i128(next.tick) + i128(request.ticks),
       completions_wanted: request.completions,
       completions_before: @completion_ticks.size,
-    }
-    :fire(name) => if edit @timeouts.get(name) is some(timeout) and timeout.fired_at is none {
-      timeout.fired_at = at
-    }
-    :cancel(name) => if edit @timeouts.get(name) is some(timeout) and timeout.canceled_at is none {
-      is_in_time = next.tick < timeout.expiry and not timeout.has_enough(@completion_ticks.size)
-      if is_in_time { timeout.canceled_at = at }
-    }
+    })
+  }
+
+  @owners.push(owner)
+}
+
+// Notes an event that names this timeout, and that has `arrived` completions above it.
+fn Timeout.note(edit self, events: [Event], at: Size, arrived: Size) {
+  next = events[at]
+  is_in_time = next.tick < @expiry and not @has_enough(arrived)
+  match next.action {
+    :tick | :submit | :complete => {}
+    :arm(_) => @rearmed_at = at
+    :fire(_) => if @fired_at is none { @fired_at = at }
+    :cancel(_) => if is_in_time and @canceled_at is none { @canceled_at = at }
   }
 }
 
@@ -132,43 +151,33 @@ fn History.fault_at(self, events: [Event], at: Size) -> Fault? {
 
   match events[at].action {
     :tick | :submit | :complete | :cancel(_) => none
-    :arm(request) => @arming_fault(events, at, request.name)
-    :fire(name) => @firing_fault(events, at, name)
+    :arm(_) => @timeouts[try @owners[at]].missed_firing(events, @completion_ticks)
+    :fire(_) => {
+      owner = @owners[at] else return :never_armed
+      @timeouts[owner].firing_fault(events, at, @completion_ticks)
+    }
   }
 }
 
 // A timeout that never fires has no line of its own to blame, so it's reported where it was armed.
-fn History.arming_fault(self, events: [Event], at: Size, name: Str) -> Fault? {
-  proved require at < events.size, recording.is_valid(events), @covers(events, events.size)
-  proved require events[at].arms(name)
+fn Timeout.missed_firing(self, events: [Event], completion_ticks: [u64]) -> Fault? {
+  if @fired_at is not none or @canceled_at is not none { return none }
 
-  claim result == rules.fault_at(events, at)
-
-  timeout = @timeouts[name]
-  prove timeout.armed_at == at
-  proof due_is_right(timeout, events)
-  if timeout.fired_at is not none or timeout.canceled_at is not none { return none }
-
-  due = timeout.due(@completion_ticks)
-  if due <= events[events.size - 1].tick { :never_fired(due) } else { none }
+  due = @due(completion_ticks)
+  if @rearmed_at is some(again) {
+    if due < events[again].tick { :never_fired(due) } else { :still_waiting(events[again].line) }
+  } else {
+    if due <= events[events.size - 1].tick { :never_fired(due) } else { none }
+  }
 }
 
-fn History.firing_fault(self, events: [Event], at: Size, name: Str) -> Fault? {
-  proved require at < events.size, recording.is_valid(events), @covers(events, events.size)
-  proved require events[at].action == :fire(name)
-
-  claim result == rules.fault_at(events, at)
-
-  timeout = @timeouts.get(name) else return :never_armed
-  if at < timeout.armed_at { return :never_armed }
-  prove events[..at].find_where(earlier => earlier.arms(name)) == timeout.armed_at
-  proof due_is_right(timeout, events)
-  if timeout.fired_at is some(first) and first < at { return :fired_again(events[first].line) }
-  if timeout.canceled_at is some(cancel) and cancel < at {
+fn Timeout.firing_fault(self, events: [Event], at: Size, completion_ticks: [u64]) -> Fault? {
+  if @fired_at is some(first) and first < at { return :fired_again(events[first].line) }
+  if @canceled_at is some(cancel) and cancel < at {
     return :fired_after_cancel(events[cancel].line)
   }
 
-  due = timeout.due(@completion_ticks)
+  due = @due(completion_ticks)
   tick = i128(events[at].tick)
   if tick < due { :fired_early(due) } else if tick > due { :fired_late(due) } else { none }
 }
@@ -189,12 +198,7 @@ fn Timeout.has_enough(self, arrived: Size) -> Bool {
 spec fn History.covers(self, events: [Event], end: Int) -> Bool {
   0 <= end <= events.size
     and @completion_ticks == rules.completion_ticks(events[..end])
-    and (every at in 0..end {
-      if events[at].action is :arm(request) { @timeouts.has(request.name) }
-    })
-    and every name, timeout in @timeouts {
-      timeout.covers(events, end) and events[timeout.armed_at].arms(name)
-    }
+    and every timeout in @timeouts { timeout.covers(events, end) }
 }
 
 spec fn Timeout.covers(self, events: [Event], end: Int) -> Bool {

@@ -119,6 +119,37 @@ test "a cancel of a timeout that hasn't been armed does nothing" {
   expect faults(["10 cancel a", arm, "11 cancel b", "15 tick"]) == [(2, :never_fired(15))]
 }
 
+const rearm = "13 timeout a completions=0 ticks=4"
+
+test "a firing or a cancel below a new arming does nothing for the old timeout" {
+  expect faults([arm, rearm, "14 cancel a"]) == [(1, :still_waiting(2))]
+  expect faults([arm, rearm, "15 fire a"]) == [(1, :still_waiting(2)), (3, :fired_early(17))]
+}
+
+test "a timeout that loses its name never fired only if it was due on an earlier tick" {
+  expect faults([arm, "11 complete x", "12 complete y", rearm]) == [(1, :never_fired(12))]
+  expect faults([arm, "11 complete x", "13 complete y", rearm]) == [(1, :still_waiting(4))]
+  expect faults([arm, rearm, "13 complete x", "13 complete y"]) == [(1, :still_waiting(2))]
+}
+
+test "a cancel that's too late doesn't free the name" {
+  expect faults([arm, "11 complete x", "13 complete y", "13 cancel a", rearm])
+    == [(1, :still_waiting(5))]
+}
+
+test "each timeout that's still waiting has the line of the arming just below it" {
+  expect faults([arm, arm, arm]) == [(1, :still_waiting(2)), (2, :still_waiting(3))]
+}
+
+test "an early firing's due tick counts the completions after its name has passed on" {
+  expect faults([arm, "12 fire a", rearm, "13 complete x", "14 complete y"])
+    == [(2, :fired_early(14))]
+}
+
+test "a stale firing on the new timeout's due tick passes, if the new one never fires" {
+  expect faults([arm, "11 cancel a", "12 timeout a completions=0 ticks=3", "15 fire a"]).is_empty()
+}
+
 fn expect_same_as_model(steps: [Step]) {
   ring = model.run(steps)
   expect violations_in(ring.lines.join("\n")) == ring.found
@@ -129,7 +160,7 @@ test "generated traces agree with a ring that's run forward" (steps: List<Step>)
 }
 
 test "every five steps after an arming agree with a ring that's run forward" {
-  choices: List<Step> = [:wait(1), :complete, :cancel(:a), :fire(:a)]
+  choices: List<Step> = [:wait(1), :complete, :cancel(:a), :fire(:a), :arm(:a, 1, 1)]
   arming = Step.arm(:a, each(0..=2), each(0..=2))
   for code in 0..choices.size.pow(5) {
     later = List.filled_by(5, place => choices[code / choices.size.pow(place) % choices.size])

@@ -213,6 +213,8 @@ fn describe_violation(violation: Violation) -> Text {
     :fired_early(due) => "{fired}, but wasn't due until tick {due}"
     :fired_late(due) => "{fired}, but was due on tick {due}"
     :never_fired(due) => "never fired, but was due on tick {due}"
+    :still_waiting(rearm_line) =>
+      "was still waiting when its name was armed again at line {rearm_line}"
     :fired_again(first_line) => "{fired}, but had already fired at line {first_line}"
     :fired_after_cancel(cancel_line) => "{fired}, but was canceled at line {cancel_line}"
     :never_armed => "{fired}, but hadn't been armed"
@@ -225,7 +227,6 @@ fn describe_flaw(flaw: Flaw) -> Text {
   match flaw {
     :malformed => "this line isn't a well-formed event"
     :ticks_go_backwards(from, to) => "ticks go backwards, from {from} to {to}"
-    :name_reused(name) => "timeout {name} has already been armed"
   }
 }
 

@@ -100,13 +100,10 @@ test "generated traces with a bad line agree with a ring that's cut short" (step
 
   waited = steps + [Step.wait(1)]
   expect_same_as_model_above(waited, "0 fire a", :ticks_go_backwards(u64(model.run(waited).now), 0))
-
-  armed = [Step.arm(:a, 1, 2)] + steps
-  expect_same_as_model_above(armed, "9999 timeout a completions=0 ticks=1", :name_reused("a"))
 }
 
 test "every four steps between an arming and a bad line agree with a ring that's cut short" {
-  choices: List<Step> = [:wait(1), :complete, :cancel(:a), :fire(:a)]
+  choices: List<Step> = [:wait(1), :complete, :cancel(:a), :fire(:a), :arm(:a, 1, 1)]
   arming = Step.arm(:a, each(0..=2), each(0..=2))
   for code in 0..choices.size.pow(4) {
     later = List.filled_by(4, place => choices[code / choices.size.pow(place) % choices.size])
@@ -463,10 +460,6 @@ test "a double firing above a bad line is reported, whatever the flaw" {
   (bad_line, rejection) = each(
     ("7 comp", malformed_at(4)),
     ("4 tick", "run:4: trace rejected: ticks go backwards, from 6 to 4"),
-    (
-      "7 timeout a completions=0 ticks=5",
-      "run:4: trace rejected: timeout a has already been armed",
-    ),
   )
 
   put("run", "{fired_twice}{bad_line}")
@@ -498,6 +491,50 @@ test "above a bad line, an early firing is reported only if it's before the last
   put("run", "{early}4 tick\n4 comp")
   expect messages()
     == ["run:2: timeout a fired on tick 3, but wasn't due until tick 10", malformed_at(4)]
+}
+
+// Checks a trace whose lines are separated by " / ".
+fn messages_for(run: Str) -> List<Text> {
+  put("run", run.replace(" / ", "\n"))
+  messages()
+}
+
+const five_ticks = "0 timeout a completions=0 ticks=5"
+
+test "each arming of a name is a timeout of its own" {
+  run = "{five_ticks} / 5 fire a / 5 timeout a completions=0 ticks=5 / 7 cancel a"
+    + " / 8 timeout a completions=1 ticks=9 / 9 complete x / 9 fire a"
+
+  expect messages_for(run).is_empty()
+  expect messages_for("{run} / 9 fire a")
+    == ["run:8: timeout a fired on tick 9, but had already fired at line 7"]
+}
+
+test "a stale firing belongs to the latest arming of its name" {
+  run = "{five_ticks} / 2 cancel a / 3 timeout a completions=0 ticks=5 / 5 fire a / 8 fire a"
+  expect messages_for(run) == [
+    "run:4: timeout a fired on tick 5, but wasn't due until tick 8",
+    "run:5: timeout a fired on tick 8, but had already fired at line 4",
+  ]
+}
+
+test "one completion serves both holders of a name" {
+  request = "timeout a completions=1 ticks=9"
+  expect messages_for("0 {request} / 3 fire a / 3 {request} / 3 complete x / 3 fire a").is_empty()
+}
+
+test "a timeout whose name is armed again never fired, or else was still waiting" {
+  expect messages_for("{five_ticks} / 6 timeout a completions=0 ticks=5 / 11 fire a")
+    == ["run:1: timeout a never fired, but was due on tick 5"]
+
+  on_due_tick = "{five_ticks} / 5 timeout a completions=0 ticks=6"
+  waiting = "run:1: timeout a was still waiting when its name was armed again at line 2"
+  expect messages_for("{on_due_tick} / 11 fire a") == [waiting]
+  expect messages_for("{on_due_tick} / 5 fi") == [waiting, malformed_at(3)]
+}
+
+test "a double firing isn't hidden by a new arming of its name" {
+  expect messages_for("{fired_twice}7 timeout a completions=0 ticks=5") == [second_firing]
 }
 
 test "a trace with no events is a finding, and a .gitkeep isn't a trace" {
@@ -541,13 +578,11 @@ test "only a regular file of zero bytes whose own name begins with a dot isn't a
 test "a trace that couldn't be checked prints with the reason" {
   put("a", "5 tick\n4 tick\n")
   put("b", "5 tock\n")
-  put("c", "0 timeout t completions=0 ticks=5\n".repeat(2))
   put("d", [0xff])
   file_details.make_symlink("gone", "e")
   expect messages() == [
     "a:2: trace rejected: ticks go backwards, from 5 to 4",
     "b:1: trace rejected: this line isn't a well-formed event",
-    "c:2: trace rejected: timeout t has already been armed",
     "d:1: trace rejected: this line isn't a well-formed event",
     "e: no such file or folder",
   ]
@@ -568,6 +603,10 @@ test "a violation prints long names and large numbers in full" {
     (Fault.fired_early(last_due), "{fired}, but wasn't due until tick 36893488147419103230"),
     (:fired_late(last_tick - 1), "{fired}, but was due on tick 18446744073709551614"),
     (:never_fired(last_tick), "never fired, but was due on tick 18446744073709551615"),
+    (
+      :still_waiting(far_line + 1),
+      "was still waiting when its name was armed again at line 9876543211",
+    ),
     (:fired_again(far_line - 1), "{fired}, but had already fired at line 9876543209"),
     (:fired_after_cancel(far_line - 1), "{fired}, but was canceled at line 9876543209"),
     (:never_armed, "{fired}, but hadn't been armed"),
@@ -582,9 +621,6 @@ test "a rejection prints long names and large numbers in full" {
   backwards = BadLine { line: far_line, flaw: :ticks_go_backwards(last_tick, last_tick - 1) }
   expect message_for(:rejected(backwards))
     == "{start} ticks go backwards, from 18446744073709551615 to 18446744073709551614"
-
-  reused = BadLine { line: far_line, flaw: :name_reused(long_name) }
-  expect message_for(:rejected(reused)) == "{start} timeout {long_name} has already been armed"
 }
 
 test "an unreadable file prints its whole path, however long" {
