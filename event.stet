@@ -5,7 +5,14 @@ import ./syntax
 // `completions` is 0, only the ticks count.
 pub data Request { name: Str, completions: u64, ticks: u64 }
 
-pub type Action = tick | submit | complete | arm(Request) | cancel(Str) | fire(Str)
+pub type Action =
+  | tick
+  | submit
+  | complete
+  | arm(Request)
+  | update(Request)
+  | cancel(Str)
+  | fire(Str)
 
 pub data Event { line: Int, tick: u64, action: Action }
 
@@ -17,7 +24,7 @@ pub spec fn Event.arms(self, name: Str) -> Bool {
 pub fn Event.timeout_name(self) -> Str? {
   match @action {
     :tick | :submit | :complete => none
-    :arm(request) => request.name
+    :arm(request) | :update(request) => request.name
     :cancel(name) | :fire(name) => name
   }
 }
@@ -54,12 +61,17 @@ fn parse_action(words: [Str]) -> Action? {
     ["complete", _] => :complete
     ["cancel", name] => :cancel(name)
     ["fire", name] => :fire(name)
-    ["timeout", name, completions, ticks] => :arm(Request {
-      name,
-      completions: try parse_labeled(completions, "completions="),
-      ticks: try parse_labeled(ticks, "ticks="),
-    })
+    ["timeout", name, completions, ticks] => :arm(try parse_request(name, completions, ticks))
+    ["update", name, completions, ticks] => :update(try parse_request(name, completions, ticks))
     else => none
+  }
+}
+
+fn parse_request(name: Str, completions: Str, ticks: Str) -> Request? {
+  Request {
+    name,
+    completions: try parse_labeled(completions, "completions="),
+    ticks: try parse_labeled(ticks, "ticks="),
   }
 }
 

@@ -8,6 +8,9 @@ test "each kind of event is read" {
   expect action_of("0 fire flush") == :fire("flush")
   expect action_of("0 timeout flush completions=3 ticks=10")
     == :arm(Request { name: "flush", completions: 3, ticks: 10 })
+
+  expect action_of("0 update flush completions=3 ticks=10")
+    == :update(Request { name: "flush", completions: 3, ticks: 10 })
 }
 
 test "any run of spaces and tabs separates words" {
@@ -17,6 +20,9 @@ test "any run of spaces and tabs separates words" {
 test "any 64-bit numbers read back as they were written" (tick: u64, completions: u64, ticks: u64) {
   expect parse_event(1, "{tick} timeout a completions={completions} ticks={ticks}")
     == Event { line: 1, tick, action: :arm(Request { name: "a", completions, ticks }) }
+
+  expect parse_event(1, "{tick} update a completions={completions} ticks={ticks}")
+    == Event { line: 1, tick, action: :update(Request { name: "a", completions, ticks }) }
 }
 
 test "a malformed line isn't guessed at" {
@@ -39,6 +45,12 @@ test "a malformed line isn't guessed at" {
     "7 timeout a ticks=10 completions=3",
     "7 timeout a completions=-3 ticks=10",
     "7 timeout a completions=3 ticks=",
+    "7 update a",
+    "7 update a ticks=10",
+    "7 update a completions=3",
+    "7 update a ticks=10 completions=3",
+    "7 update completions=3 ticks=10",
+    "7 update a completions=3 ticks=10 again",
   )
 
   expect parse_event(1, text) is none

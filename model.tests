@@ -4,18 +4,30 @@ import ./replay { Fault, Violation }
 
 pub type Name = a | b | c
 pub type Few = Int where 0 <= it <= 3
-pub type Step = wait(Few) | submit | complete | arm(Name, Few, Few) | cancel(Name) | fire(Name)
+
+pub type Step =
+  | wait(Few)
+  | submit
+  | complete
+  | arm(Name, Few, Few)
+  | update(Name, Few, Few)
+  | cancel(Name)
+  | fire(Name)
 
 pub data ModelTimeout {
   name: Name,
-  armed_line: Int,
-  armed_tick: Int,
+  set_line: Int,  // where its countdown last began
+  set_tick: Int,
   expiry: Int,
   completions_left: Int,
   became_due: Int? = none,
   cancel_line: Int? = none,
   firings: List<(Int, Int)> = [],  // each one's line and tick
   lost_name: (Int, Int)? = none,   // the line and tick on which its name was armed again
+}
+
+fn ModelTimeout.is_counting_down(self) -> Bool {
+  @became_due is none and @firings.is_empty() and @cancel_line is none
 }
 
 pub data Model {
@@ -55,11 +67,20 @@ fn Model.take_step(edit self, step: Step) {
       if edit @holder(name) is some(earlier) { earlier.lost_name = (line, now) }
       @timeouts.push(ModelTimeout {
         name,
-        armed_line: line,
-        armed_tick: now,
+        set_line: line,
+        set_tick: now,
         expiry: now + ticks,
         completions_left: completions,
       })
+    }
+    :update(name, completions, ticks) => {
+      @lines.push("{now} update {name.name} completions={completions} ticks={ticks}")
+      if edit @holder(name) is some(timeout) and timeout.is_counting_down() {
+        timeout.set_line = line
+        timeout.set_tick = now
+        timeout.expiry = now + ticks
+        timeout.completions_left = completions
+      }
     }
     :cancel(name) => {
       @lines.push("{now} cancel {name.name}")
@@ -90,9 +111,9 @@ fn Model.judge(edit self, timeout: ModelTimeout) {
     may_yet_fire = @is_cut_short and due == @now
     if timeout.lost_name is some((rearm_line, rearm_tick)) {
       fault: Fault = if due < rearm_tick { :never_fired(due) } else { :still_waiting(rearm_line) }
-      @report(timeout.armed_line, timeout.armed_tick, name, fault)
+      @report(timeout.set_line, timeout.set_tick, name, fault)
     } else if timeout.became_due is not none and not may_yet_fire {
-      @report(timeout.armed_line, timeout.armed_tick, name, :never_fired(due))
+      @report(timeout.set_line, timeout.set_tick, name, :never_fired(due))
     }
 
     return

@@ -32,8 +32,15 @@ test "ticks may repeat or jump" {
 }
 
 test "ticks that go backwards are rejected at that line, whatever its event" {
-  action =
-    each("tick", "submit a", "complete a", "cancel a", "fire a", "timeout a completions=1 ticks=1")
+  action = each(
+    "tick",
+    "submit a",
+    "complete a",
+    "cancel a",
+    "fire a",
+    "timeout a completions=1 ticks=1",
+    "update a completions=1 ticks=1",
+  )
 
   expect parse("0 tick\n5 tick\n# a note\n4 {action}\n6 tick\n").bad_line
     == BadLine { line: 4, flaw: :ticks_go_backwards(5, 4) }

@@ -2,12 +2,12 @@
 //
 // The first pass notes what happened to each timeout, and the second judges each event. They're
 // separate because a timeout that fires early may be due at a completion that's yet to come.
-import ./event { Event }
+import ./event { Event, Request }
 import ./recording { Recording }
 import ./rules
 
-// What a timeout did wrong. `due` is the tick on which it should have fired. That's an arming tick
-// plus T at most, which may not fit in 64 bits.
+// What a timeout did wrong. `due` is the tick on which it should have fired. That's T after an
+// arming or an update at most, which may not fit in 64 bits.
 pub type Fault =
   | fired_early(due: i128)
   | fired_late(due: i128)
@@ -20,11 +20,16 @@ pub type Fault =
 // A fault, with the line and the tick of the event that shows it.
 pub data Violation { line: Int, tick: u64, timeout: Text, fault: Fault }
 
-data Timeout {
-  armed_at: Size,  // a position among the events
-  expiry: i128,    // the arming tick plus T
+data Deadline {
+  set_at: Size,  // the position of an arming or an update among the events
+  expiry: i128,  // that event's tick plus T
   completions_wanted: u64,
-  completions_before: Size,   // how many had arrived when it was armed
+  completions_before: Size,  // how many had arrived by then
+}
+
+data Timeout {
+  armed_at: Size,             // a position among the events
+  deadline: Deadline,         // from its last update that took effect, or else its arming
   fired_at: Size? = none,     // the position of its first firing
   canceled_at: Size? = none,  // the position of the first cancel that came before its deadline
   rearmed_at: Size? = none,   // the position of the next arming of its name
@@ -121,12 +126,8 @@ fn History.note(edit self, events: [Event], at: Size) {
   if next.action is :arm(request) {
     owner = @timeouts.size
     @holders[request.name] = @timeouts.size
-    @timeouts.push(Timeout {
-      armed_at: at,
-      expiry: i128(next.tick) + i128(request.ticks),
-      completions_wanted: request.completions,
-      completions_before: @completion_ticks.size,
-    })
+    deadline = Deadline(request, at, next.tick, @completion_ticks.size)
+    @timeouts.push(Timeout { armed_at: at, deadline })
   }
 
   @owners.push(owner)
@@ -135,14 +136,19 @@ fn History.note(edit self, events: [Event], at: Size) {
 // Notes an event that names this timeout, and that has `arrived` completions above it.
 fn Timeout.note(edit self, events: [Event], at: Size, arrived: Size) {
   next = events[at]
-  is_in_time = next.tick < @expiry and not @has_enough(arrived)
+  is_in_time = next.tick < @deadline.expiry and not @deadline.has_enough(arrived)
   match next.action {
     :tick | :submit | :complete => {}
     :arm(_) => @rearmed_at = at
+    :update(request) => if is_in_time and not @has_ended() {
+      @deadline = Deadline(request, at, next.tick, arrived)
+    }
     :fire(_) => if @fired_at is none { @fired_at = at }
     :cancel(_) => if is_in_time and @canceled_at is none { @canceled_at = at }
   }
 }
+
+fn Timeout.has_ended(self) -> Bool { @fired_at is not none or @canceled_at is not none }
 
 fn History.fault_at(self, events: [Event], at: Size) -> Fault? {
   proved require at < events.size, recording.is_valid(events), @covers(events, events.size)
@@ -151,7 +157,7 @@ fn History.fault_at(self, events: [Event], at: Size) -> Fault? {
 
   match events[at].action {
     :tick | :submit | :complete | :cancel(_) => none
-    :arm(_) => @timeouts[try @owners[at]].missed_firing(events, @completion_ticks)
+    :arm(_) | :update(_) => @timeouts[try @owners[at]].missed_firing(events, at, @completion_ticks)
     :fire(_) => {
       owner = @owners[at] else return :never_armed
       @timeouts[owner].firing_fault(events, at, @completion_ticks)
@@ -159,11 +165,11 @@ fn History.fault_at(self, events: [Event], at: Size) -> Fault? {
   }
 }
 
-// A timeout that never fires has no line of its own to blame, so it's reported where it was armed.
-fn Timeout.missed_firing(self, events: [Event], completion_ticks: [u64]) -> Fault? {
-  if @fired_at is not none or @canceled_at is not none { return none }
+// A timeout that never fires has no line of its own, so it's reported where its deadline was set.
+fn Timeout.missed_firing(self, events: [Event], at: Size, completion_ticks: [u64]) -> Fault? {
+  if at != @deadline.set_at or @has_ended() { return none }
 
-  due = @due(completion_ticks)
+  due = @deadline.due(completion_ticks)
   if @rearmed_at is some(again) {
     if due < events[again].tick { :never_fired(due) } else { :still_waiting(events[again].line) }
   } else {
@@ -177,20 +183,29 @@ fn Timeout.firing_fault(self, events: [Event], at: Size, completion_ticks: [u64]
     return :fired_after_cancel(events[cancel].line)
   }
 
-  due = @due(completion_ticks)
+  due = @deadline.due(completion_ticks)
   tick = i128(events[at].tick)
   if tick < due { :fired_early(due) } else if tick > due { :fired_late(due) } else { none }
 }
 
-// The tick on which it should fire, given the ticks of all the trace's completions.
-fn Timeout.due(self, completion_ticks: [u64]) -> i128 {
+fn Deadline.new(request: Request, at: Size, tick: u64, arrived: Size) -> Deadline {
+  Deadline {
+    set_at: at,
+    expiry: i128(tick) + i128(request.ticks),
+    completions_wanted: request.completions,
+    completions_before: arrived,
+  }
+}
+
+// The tick on which its timeout should fire, given the ticks of all the trace's completions.
+fn Deadline.due(self, completion_ticks: [u64]) -> i128 {
   if not @has_enough(completion_ticks.size) { return @expiry }
   nth = completion_ticks[@completions_before + Int(@completions_wanted) - 1]
   min(i128(nth), @expiry)
 }
 
 // Whether its Nth completion is among the trace's first `arrived` completions.
-fn Timeout.has_enough(self, arrived: Size) -> Bool {
+fn Deadline.has_enough(self, arrived: Size) -> Bool {
   0 < @completions_wanted <= arrived - @completions_before
 }
 
@@ -203,21 +218,21 @@ spec fn History.covers(self, events: [Event], end: Int) -> Bool {
 
 spec fn Timeout.covers(self, events: [Event], end: Int) -> Bool {
   @armed_at < end <= events.size
-    and @matches_arming(events)
+    and @deadline.matches(events)
     and @fired_at == rules.first_firing(events, @armed_at, end)
     and @canceled_at == rules.first_timely_cancel(events, @armed_at, end)
 }
 
-spec fn Timeout.matches_arming(self, events: [Event]) -> Bool {
-  @armed_at < events.size
-    and events[@armed_at].action is :arm(request)
-    and @expiry == events[@armed_at].tick + request.ticks
+spec fn Deadline.matches(self, events: [Event]) -> Bool {
+  @set_at < events.size
+    and events[@set_at].action is :arm(request) | :update(request)
+    and @expiry == events[@set_at].tick + request.ticks
     and @completions_wanted == request.completions
-    and @completions_before == rules.completion_ticks(events[..@armed_at]).size
+    and @completions_before == rules.completion_ticks(events[..@set_at]).size
 }
 
-proof fn due_is_right(timeout: Timeout, events: [Event]) {
-  require timeout.matches_arming(events), events.size <= 1 << 48
+proof fn due_is_right(deadline: Deadline, events: [Event]) {
+  require deadline.matches(events), events.size <= 1 << 48
 
-  claim timeout.due(rules.completion_ticks(events)) == rules.due_tick(events, timeout.armed_at)
+  claim deadline.due(rules.completion_ticks(events)) == rules.due_tick(events, deadline.set_at)
 }

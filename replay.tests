@@ -150,6 +150,54 @@ test "a stale firing on the new timeout's due tick passes, if the new one never 
   expect faults([arm, "11 cancel a", "12 timeout a completions=0 ticks=3", "15 fire a"]).is_empty()
 }
 
+const update = "12 update a completions=1 ticks=8"
+
+test "a missed firing has the line and the tick of the last update that took effect" {
+  expect violations_in("{arm}\n{update}\n20 update a completions=0 ticks=9")
+    == [Violation { line: 2, tick: 12, timeout: "a", fault: :never_fired(20) }]
+
+  expect violations_in("{arm}\n{update}\n{rearm}")
+    == [Violation { line: 2, tick: 12, timeout: "a", fault: :still_waiting(3) }]
+}
+
+test "a missed firing is sorted by its update's line, and not its arming's" {
+  expect faults([arm, "11 fire b", update, "20 tick"]) == [(2, :never_armed), (3, :never_fired(20))]
+}
+
+test "an update's N counts only the completions below it, even on its own tick" {
+  expect faults([arm, "12 complete x", update, "20 fire a"]).is_empty()
+  expect faults([arm, update, "12 complete x", "20 fire a"]) == [(4, :fired_late(12))]
+}
+
+test "an update with N = 0 stops the count, and one with T = 0 is due at once" {
+  no_count = "11 update a completions=0 ticks=9"
+  expect faults([arm, no_count, "12 complete x", "12 complete y", "20 fire a"]).is_empty()
+  expect faults([arm, "12 update a completions=0 ticks=0", update]) == [(2, :never_fired(12))]
+}
+
+test "an updated timeout still fires only once" {
+  expect faults([arm, update, "15 fire a", "20 fire a"])
+    == [(3, :fired_early(20)), (4, :fired_again(3))]
+}
+
+test "an update isn't a completion, but it shows that time has passed" {
+  other = "update b completions=0 ticks=1"
+  expect faults([arm, "11 {other}", "11 {other}", "15 {other}"]) == [(1, :never_fired(15))]
+}
+
+test "an update doesn't reach an earlier or a later holder of its name" {
+  expect faults([arm, rearm, "14 update a completions=0 ticks=9", "23 fire a"])
+    == [(1, :still_waiting(2))]
+
+  expect faults([update, rearm, "17 fire a"]).is_empty()
+}
+
+test "an update's largest numbers don't wrap around" {
+  most = "18446744073709551615"
+  expect faults([arm, "12 update a completions={most} ticks={most}", "{most} fire a"])
+    == [(3, :fired_early(18446744073709551627))]
+}
+
 fn expect_same_as_model(steps: [Step]) {
   ring = model.run(steps)
   expect violations_in(ring.lines.join("\n")) == ring.found
@@ -159,8 +207,25 @@ test "generated traces agree with a ring that's run forward" (steps: List<Step>)
   expect_same_as_model(steps)
 }
 
+test "generated traces of one busy name agree with a ring that's run forward" (steps: List<Step>) {
+  expect_same_as_model(
+    [Step.arm(:a, 3, 3)] + steps.map(step => match step {
+      :update(_, completions, ticks) => :update(:a, completions, ticks)
+      :arm(:b, completions, ticks) => :update(:a, completions, ticks)
+      else => step
+    })
+  )
+}
+
 test "every five steps after an arming agree with a ring that's run forward" {
-  choices: List<Step> = [:wait(1), :complete, :cancel(:a), :fire(:a), :arm(:a, 1, 1)]
+  choices: List<Step> = [
+    :wait(1),
+    :complete,
+    :cancel(:a),
+    :fire(:a),
+    :arm(:a, 1, 1),
+    :update(:a, 1, 2),
+  ]
   arming = Step.arm(:a, each(0..=2), each(0..=2))
   for code in 0..choices.size.pow(5) {
     later = List.filled_by(5, place => choices[code / choices.size.pow(place) % choices.size])

@@ -10,6 +10,7 @@ const good = """
   0 timeout flush completions=1 ticks=10
   0 timeout idle completions=0 ticks=5
   1 submit read-1
+  1 update idle completions=0 ticks=9
   2 cancel idle
   3 complete read-1
   3 fire flush
@@ -103,7 +104,14 @@ test "generated traces with a bad line agree with a ring that's cut short" (step
 }
 
 test "every four steps between an arming and a bad line agree with a ring that's cut short" {
-  choices: List<Step> = [:wait(1), :complete, :cancel(:a), :fire(:a), :arm(:a, 1, 1)]
+  choices: List<Step> = [
+    :wait(1),
+    :complete,
+    :cancel(:a),
+    :fire(:a),
+    :arm(:a, 1, 1),
+    :update(:a, 1, 2),
+  ]
   arming = Step.arm(:a, each(0..=2), each(0..=2))
   for code in 0..choices.size.pow(4) {
     later = List.filled_by(4, place => choices[code / choices.size.pow(place) % choices.size])
@@ -535,6 +543,55 @@ test "a timeout whose name is armed again never fired, or else was still waiting
 
 test "a double firing isn't hidden by a new arming of its name" {
   expect messages_for("{fired_twice}7 timeout a completions=0 ticks=5") == [second_firing]
+}
+
+test "an update restarts both the count and the clock" {
+  run = "0 timeout a completions=2 ticks=10 / 1 complete x / 2 update a completions=2 ticks=10"
+    + " / 3 complete y"
+
+  expect messages_for("{run} / 12 fire a").is_empty()
+  expect messages_for("{run} / 10 fire a")
+    == ["run:5: timeout a fired on tick 10, but wasn't due until tick 12"]
+  expect messages_for("{run} / 12 tick") == ["run:3: timeout a never fired, but was due on tick 12"]
+}
+
+test "an update that comes too late doesn't excuse a late firing" {
+  expect messages_for("{five_ticks} / 5 update a completions=0 ticks=5 / 10 fire a")
+    == ["run:3: timeout a fired on tick 10, but was due on tick 5"]
+
+  (arming, update) = ("0 timeout a completions=1 ticks=9", "3 update a completions=0 ticks=5")
+  expect messages_for("{arming} / 3 complete x / {update} / 8 fire a")
+    == ["run:4: timeout a fired on tick 8, but was due on tick 3"]
+  expect messages_for("{arming} / {update} / 3 complete x / 8 fire a").is_empty()
+}
+
+test "a deadline may move either way, and a cancel is judged against the last one" {
+  run = "{five_ticks} / 4 update a completions=0 ticks=20 / 9 update a completions=0 ticks=3"
+  expect messages_for("{run} / 11 cancel a / 13 tick").is_empty()
+  expect messages_for("{run} / 12 cancel a / 13 tick")
+    == ["run:3: timeout a never fired, but was due on tick 12"]
+}
+
+test "an update does nothing to a timeout that was canceled, has fired or wasn't armed" {
+  text = """
+    0 timeout a completions=0 ticks=9
+    0 timeout b completions=0 ticks=9
+    1 cancel a
+    2 fire b
+    3 update a completions=0 ticks=1
+    3 update b completions=0 ticks=1
+    3 update c completions=0 ticks=1
+    4 fire a
+    4 fire c
+    5 update a ticks=1
+    """
+
+  expect messages_for(text) == [
+    "run:4: timeout b fired on tick 2, but wasn't due until tick 9",
+    "run:8: timeout a fired on tick 4, but was canceled at line 3",
+    "run:9: timeout c fired on tick 4, but hadn't been armed",
+    malformed_at(10),
+  ]
 }
 
 test "a trace with no events is a finding, and a .gitkeep isn't a trace" {

@@ -58,7 +58,7 @@ pub spec fn fault_at(events: [Event], at: Int) -> Fault? {
   require 0 <= at < events.size
 
   match events[at].action {
-    :tick | :submit | :complete | :cancel(_) => none
+    :tick | :submit | :complete | :update(_) | :cancel(_) => none
     :arm(_) => {
       if first_firing(events, at, events.size) is not none { return none }
       if first_timely_cancel(events, at, events.size) is not none { return none }

@@ -11,8 +11,8 @@ pub spec fn spells(line: [u8], meant: Event) -> Bool {
     :complete => words.size == 3 and words[1] == "complete"
     :cancel(name) => words.size == 3 and words[1] == "cancel" and words[2] == name
     :fire(name) => words.size == 3 and words[1] == "fire" and words[2] == name
-    :arm(request) => words.size == 5
-      and words[1] == "timeout"
+    :arm(request) | :update(request) => words.size == 5
+      and words[1] == (if meant.action is :arm(_) { "timeout" } else { "update" })
       and words[2] == request.name
       and spells_number(words[3], "completions=", request.completions)
       and spells_number(words[4], "ticks=", request.ticks)
