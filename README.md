@@ -20,7 +20,7 @@ Every file in the folder and below it is replayed as a trace of its own. The one
 | Problem | Meaning |
 |-|-|
 | `:violation(v)` | A timeout misbehaved. `v` has the `line`, the `tick`, the `timeout`'s name and a `fault` (below). |
-| `:rejected(bad)` | The trace was only replayed down to its first bad line (below). `bad` has that `line`, and a `flaw`: `:malformed`, `:ticks_go_backwards(from, to)` or `:name_reused(name)`. |
+| `:rejected(bad)` | The trace was only replayed down to its first bad line (below). `bad` has that `line`, and a `flaw`: `:malformed` or `:ticks_go_backwards(from, to)`. |
 | `:no_events` | The trace has no event and no bad line, as when its run crashed before it wrote anything. One `tick` line is an event. |
 | `:unreadable(error)` | The file couldn't be read, or is too large (below). Or `file` is a subfolder that couldn't be listed, which isn't in `trace_count`. |
 
@@ -32,7 +32,9 @@ To try it, build the demo and run it on the sample traces:
     buggy.trace:6: timeout batch fired on tick 10, but was due on tick 3
     buggy.trace:7: timeout batch fired on tick 11, but had already fired at line 6
     clock-skew.trace:3: trace rejected: ticks go backwards, from 7 to 6
-    4 findings in 3 traces
+    server.trace:6: timeout slot-1 never fired, but was due on tick 28
+    server.trace:7: timeout slot-1 was still waiting when its name was armed again at line 8
+    6 findings in 4 traces
 
 One trace is held in memory at a time. One of 8 million lines (250 MB) took about 2 seconds and 1 GB. So that a stray core dump can't use up your memory, a file of over 1 GiB is reported as unreadable. To change that limit, write `check_folder(folder, max_trace_bytes: 4 << 30)`. A file within the limit can still be too much for a small machine, and then your program ends.
 
@@ -44,26 +46,49 @@ A trace has one event on each line, which begins with its tick. Blank lines, and
 | `0 timeout batch completions=2 ticks=10` | Arms `batch` to fire after N = 2 completions or T = 10 ticks. With `completions=0`, only the ticks count. |
 | `1 submit read-1` | A submission. |
 | `3 complete read-1` | A completion, which counts for every timeout that's armed above it. |
+| `3 update batch completions=2 ticks=10` | Gives `batch` a new N and T, both counted from this line (below). |
 | `4 fire batch` | The timeout fired. |
 | `5 cancel batch` | The timeout was canceled. |
 | `20 tick` | Time passed. End a trace with one, to say how long the run went on. |
 
-Numbers are unsigned and have up to 64 bits. Ticks may repeat or jump, but not go backwards. A name is any word, and each timeout in a trace needs its own.
+Numbers are unsigned and have up to 64 bits. Ticks may repeat or jump, but not go backwards. A name is any word.
+
+### Using a name again
+A name may be armed any number of times, and each arming is a timeout of its own. A firing, a cancel or an update belongs to the latest arming of its name above it. Completions still count for a timeout once its name has passed on.
+
+    0 timeout slot-1 completions=0 ticks=5
+    5 fire slot-1
+    6 timeout slot-1 completions=0 ticks=5
+    8 cancel slot-1
+
+If a name is armed again before its timeout has fired or been canceled in time, the old timeout gets one violation, and the replay goes on.
+
+A trace can't show that a firing really came from an earlier holder of the name, and the replay doesn't guess. So **a stale firing on the new timeout's due tick passes if the new one never fires.**
+
+### Updating a timeout
+An update takes effect if its timeout hasn't fired or been canceled in time, and it's itself in time, by the same test as a cancel (below). The timeout then has the new N and T: only the completions below the update count, and T runs from its tick. The deadline may move either way, any number of times, and the timeout still fires once. This one is due on tick 14:
+
+    0 timeout idle completions=0 ticks=10
+    4 update idle completions=0 ticks=10
+    14 fire idle
+
+Any other update, or one whose name hasn't been armed above it, does nothing and is no finding, since a real ring just refuses it. It still shows that time has passed. An update isn't a completion.
 
 ## Faults
-A timeout is *due* on the earlier of the tick of the Nth completion after its arming, and its arming tick plus T. A cancel is *in time* if it comes before both T ticks and N completions. A line gets the first of these faults that fits:
+A timeout's deadline is set by its last update that took effect, or else by its arming. It's *due* on the earlier of the tick of the Nth completion after that event, and that event's tick plus T. A cancel or an update is *in time* if it comes before both T ticks and N completions. A line gets the first of these faults that fits:
 
 | Fault | Reported at | Meaning |
 |-|-|-|
-| `:never_armed` | the firing | No line above it armed that timeout. |
+| `:never_armed` | the firing | No line above it armed that name. |
 | `:fired_again(first_line)` | the firing | It had already fired. |
 | `:fired_after_cancel(cancel_line)` | the firing | It had been canceled in time. |
 | `:fired_early(due)`, `:fired_late(due)` | the firing | It fired on some other tick than the one on which it was due. |
-| `:never_fired(due)` | the arming | The trace reached the tick on which it was due, and it never fired and wasn't canceled in time. |
+| `:still_waiting(rearm_line)` | the line that set its deadline | It hadn't fired or been canceled in time when its name was armed again, and that was on or before the tick on which it was due. |
+| `:never_fired(due)` | the line that set its deadline | The trace reached the tick on which it was due, and it never fired and wasn't canceled in time. |
 
 NOTES.md says how ties are settled.
 
-A rejected trace first gets the violations that the lines above its first bad line give as a trace of their own. Nothing on or below that line counts. The rest of the last good event's tick may have been lost, so two faults are left out: a `:never_fired` that was due on that very tick, and a `:fired_early` on that very tick.
+A rejected trace first gets the violations that the lines above its first bad line give as a trace of their own. Nothing on or below that line counts. The rest of the last good event's tick may have been lost, so two faults are left out: a `:never_fired` that was due on that very tick, and a `:fired_early` on that very tick. A `:still_waiting` never is.
 
 ## What's proved
 The proofs run from each folder's entries and each file's bytes to the report that you get. They take Stet's own library as given, including how it splits text into lines and words.

@@ -19,7 +19,9 @@ buggy.trace:3: timeout idle never fired, but was due on tick 15
 buggy.trace:6: timeout batch fired on tick 10, but was due on tick 3
 buggy.trace:7: timeout batch fired on tick 11, but had already fired at line 6
 clock-skew.trace:3: trace rejected: ticks go backwards, from 7 to 6
-4 findings in 3 traces
+server.trace:6: timeout slot-1 never fired, but was due on tick 28
+server.trace:7: timeout slot-1 was still waiting when its name was armed again at line 8
+6 findings in 4 traces
 END
 
 mkdir "$work/traces"
@@ -80,6 +82,26 @@ awk -v n=250000 'BEGIN {
 expect "$work/large" 1 <<'END'
 a.trace:1000000: timeout t0 fired on tick 250000, but was due on tick 249999
 1 finding in 1 trace
+END
+
+# One name is armed a million times, and another is updated a million times. A replay that looked
+# back over a name's armings or updates would take hours.
+mkdir "$work/one-name"
+awk -v n=1000000 'BEGIN {
+  for (i = 0; i < n; i++) {
+    print i, "timeout slot completions=0 ticks=1"
+    if (i != 500000) print i + 1, "fire slot"
+  }
+}' > "$work/one-name/armed"
+awk -v n=1000000 'BEGIN {
+  print "0 timeout slot completions=0 ticks=2"
+  for (i = 1; i <= n; i++) print i, "update slot completions=0 ticks=2"
+  print n + 2, "tick"
+}' > "$work/one-name/updated"
+expect "$work/one-name" 1 <<'END'
+armed:1000001: timeout slot was still waiting when its name was armed again at line 1000002
+updated:1000001: timeout slot never fired, but was due on tick 1000002
+2 findings in 2 traces
 END
 
 # Every finding is printed, however many files there are and however many findings each has.
