@@ -20,6 +20,14 @@ pub spec fn Event.arms(self, name: Str) -> Bool {
   @action is :arm(request) and request.name == name
 }
 
+pub spec fn Event.names(self, name: Str) -> Bool {
+  match @action {
+    :tick | :submit | :complete => false
+    :arm(request) | :update(request) => request.name == name
+    :cancel(named) | :fire(named) => named == name
+  }
+}
+
 // The timeout that the event is about, if any.
 pub fn Event.timeout_name(self) -> Str? {
   match @action {

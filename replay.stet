@@ -135,8 +135,24 @@ fn History.note(edit self, events: [Event], at: Size) {
 
 // Notes an event that names this timeout, and that has `arrived` completions above it.
 fn Timeout.note(edit self, events: [Event], at: Size, arrived: Size) {
+  proved require rules.reaches(events, @armed_at, at), recording.is_valid(events)
+  proved require @covers(events, at), arrived == rules.completion_ticks(events[..at]).size
+
+  claim @armed_at == old @armed_at and @covers(events, at + 1)
+
   next = events[at]
   is_in_time = next.tick < @deadline.expiry and not @deadline.has_enough(arrived)
+  prove is_in_time == rules.is_before_deadline(events, @deadline.set_at, at)
+  prove every above in 0..at {
+    if is_in_time
+        and rules.reaches(events, @armed_at, above)
+        and events[above].action is :cancel(_) {
+      rules.is_timely_cancel(events, @armed_at, above)
+    }
+  } by {
+    earlier_cancel_is_in_time(events, @armed_at, above, at)
+  }
+
   match next.action {
     :tick | :submit | :complete => {}
     :arm(_) => @rearmed_at = at
@@ -167,6 +183,13 @@ fn History.fault_at(self, events: [Event], at: Size) -> Fault? {
 
 // A timeout that never fires has no line of its own, so it's reported where its deadline was set.
 fn Timeout.missed_firing(self, events: [Event], at: Size, completion_ticks: [u64]) -> Fault? {
+  proved require recording.is_valid(events), @covers(events, events.size)
+  proved require completion_ticks == rules.completion_ticks(events)
+
+  claim result
+    == if at == @deadline.set_at { rules.missed_firing(events, @armed_at, at) } else { none }
+
+  proof due_is_right(@deadline, events)
   if at != @deadline.set_at or @has_ended() { return none }
 
   due = @deadline.due(completion_ticks)
@@ -178,6 +201,15 @@ fn Timeout.missed_firing(self, events: [Event], at: Size, completion_ticks: [u64
 }
 
 fn Timeout.firing_fault(self, events: [Event], at: Size, completion_ticks: [u64]) -> Fault? {
+  proved require at < events.size,
+    rules.is_firing(events, @armed_at, at),
+    @covers(events, events.size)
+  proved require completion_ticks == rules.completion_ticks(events)
+
+  claim result == rules.firing_fault(events, @armed_at, at)
+
+  proof due_is_right(@deadline, events)
+  proof ending_fixes_deadline(events, @armed_at, at, events.size)
   if @fired_at is some(first) and first < at { return :fired_again(events[first].line) }
   if @canceled_at is some(cancel) and cancel < at {
     return :fired_after_cancel(events[cancel].line)
@@ -213,14 +245,41 @@ fn Deadline.has_enough(self, arrived: Size) -> Bool {
 spec fn History.covers(self, events: [Event], end: Int) -> Bool {
   0 <= end <= events.size
     and @completion_ticks == rules.completion_ticks(events[..end])
-    and every timeout in @timeouts { timeout.covers(events, end) }
+    and (every timeout in @timeouts { timeout.covers(events, end) })
+    and (every j in 0..@timeouts.size {
+      every i in 0..j { @timeouts[i].armed_at < @timeouts[j].armed_at }
+    })
+    and (every name: Str {
+      @stands_for(@holders.get(name), rules.latest_arming(events, name, end))
+    })
+    and @owners.size == end
+    and every at in 0..end { @stands_for(@owners[at], owner_of(events, at)) }
+}
+
+// Whether `index` picks the timeout that was armed at that position, or both are none.
+spec fn History.stands_for(self, index: Size?, armed: Int?) -> Bool {
+  if index is some(i) {
+    i < @timeouts.size and armed == @timeouts[i].armed_at
+  } else {
+    armed is none
+  }
+}
+
+// An arming belongs to the timeout that it starts.
+spec fn owner_of(events: [Event], at: Int) -> Int? {
+  require 0 <= at < events.size
+
+  rules.latest_arming(events, try events[at].timeout_name(), at + 1)
 }
 
 spec fn Timeout.covers(self, events: [Event], end: Int) -> Bool {
   @armed_at < end <= events.size
+    and events[@armed_at].action is :arm(_)
+    and @deadline.set_at == rules.deadline_set_at(events, @armed_at, end)
     and @deadline.matches(events)
     and @fired_at == rules.first_firing(events, @armed_at, end)
     and @canceled_at == rules.first_timely_cancel(events, @armed_at, end)
+    and @rearmed_at == rules.rearming(events, @armed_at, end)
 }
 
 spec fn Deadline.matches(self, events: [Event]) -> Bool {
@@ -235,4 +294,21 @@ proof fn due_is_right(deadline: Deadline, events: [Event]) {
   require deadline.matches(events), events.size <= 1 << 48
 
   claim deadline.due(rules.completion_ticks(events)) == rules.due_tick(events, deadline.set_at)
+}
+
+proof fn ending_fixes_deadline(events: [Event], armed: Int, ended: Int, end: Int) {
+  require rules.reaches(events, armed, ended), events[ended].action is :fire(_) | :cancel(_)
+  require ended <= end
+
+  claim rules.deadline_set_at(events, armed, end) == rules.deadline_set_at(events, armed, ended)
+}
+
+proof fn earlier_cancel_is_in_time(events: [Event], armed: Int, cancel: Int, at: Int) {
+  require recording.is_valid(events), cancel < at
+  require rules.reaches(events, armed, cancel), events[cancel].action is :cancel(_)
+  require rules.is_before_deadline(events, rules.deadline_set_at(events, armed, at), at)
+
+  claim rules.is_timely_cancel(events, armed, cancel)
+
+  ending_fixes_deadline(events, armed, cancel, at)
 }
