@@ -99,14 +99,17 @@ The proofs run from each folder's entries and each file's bytes to the report th
 
 **A line** (event.stet, against the definitions in syntax.stet). One that isn't UTF-8 is malformed. Otherwise it's skipped exactly when it's blank or a comment. Any other line is read as the event that it spells, with its numbers and its timeout's name in full, and is malformed exactly when it spells none.
 
-**A trace** (recording.stet). It's rejected exactly when a line is malformed, has a tick that goes backwards or arms a name again, and then at the first such line. The rejection has the right flaw: `from` is the tick of the event above, `to` is the line's own, and a reused name is the one that the line arms. Every event above that line, or in the whole trace if there's none, is kept in the order of its line.
+**A trace** (recording.stet). It's rejected exactly when a line is malformed or has a tick that goes backwards, and then at the first such line. The rejection has the right flaw: `from` is the tick of the event above, and `to` is the line's own. Every event above that line, or in the whole trace if there's none, is kept in the order of its line.
 
 **The replay** (replay.stet, against the definitions in rules.stet). It finds exactly the faults in the table above, each once, in the order of their lines, and with the right line, tick, name and due tick. Above a bad line, it leaves out just the two that are named there.
 
-**Laws of the replay** (proved.stet). These are stated without rules.stet, so that a mistake which it shared with the replay couldn't break them unnoticed. The first three are about a trace that isn't rejected.
+**Laws of the replay** (proved.stet). These are stated without rules.stet, so that a mistake which it shared with the replay couldn't break them unnoticed. Each arming counts as a timeout, and has exactly one deadline, however it's updated. All but the last three are about a trace that isn't rejected.
+- If there's no violation, every arming fired exactly once, on its due tick, or was canceled in time and never fired, or is the last of its name and isn't yet due when the trace ends.
 - A timeout is always reported if it fires twice, early, late, with no arming above or after a cancel in time, or if it never fires although its deadline was reached with no cancel in time.
-- It's never reported if it fires just once, on its due tick, with no cancel in time above that, or if it hasn't fired and isn't yet due when the trace ends.
+- An update that comes too late never excuses a late or missing firing.
+- A timeout is never reported if it fires just once, on its due tick, with no cancel in time above that, or if it hasn't fired, still has its name and isn't yet due when the trace ends.
 - One that's canceled in time is never reported for failing to fire.
+- With or without a bad line below, a name is always reported if it fires more often than it's armed, however often it's updated. So is a timeout whose name is armed again before it has fired or been canceled in time.
 - Above a bad line, a timeout is always reported if it fires twice, or if it was due before the last good tick, never fired and wasn't canceled in time.
 - One that's reported above a bad line would be reported in the whole trace too, whatever the lost events were.
 
@@ -117,6 +120,6 @@ A printed finding begins with its file's name, and has no ASCII control characte
 - That a locked subfolder is reported under its own path and doesn't fail the listing as a whole, and what happens to links, pipes and failing disks. Stet's `grants` keeps reads inside the folder, by a check at run time.
 - That a deadline which passes during a read or a listing fails the call, and isn't blamed on a trace or a subfolder.
 - The rest of a printed finding: its wording, its numbers and the timeout's name.
-- That a trace of a million lines, a folder with 100,000 findings, and a file that's too large for memory are handled. Speed and memory were only measured by hand.
+- That a trace of a million lines, a million armings or updates of one name, a folder with 100,000 findings, and a file that's too large for memory are handled. Speed and memory were only measured by hand.
 
 The replay is also compared with an independent model, on generated traces with and without a bad line.

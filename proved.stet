@@ -182,6 +182,75 @@ pub proof fn pending_timeout_is_not_reported(trace: Recording, armed: Int, set: 
   }
 }
 
+// In a trace with no violations, a timeout fired just once, on its due tick, or was canceled in
+// time and never fired, or is the last of its name and isn't yet due.
+pub proof fn clean_trace_has_only_good_timeouts(trace: Recording, armed: Int, set: Int) {
+  spec events = trace.events
+
+  require find_violations(trace).is_empty(), has_deadline(events, armed, set)
+
+  claim (any fired in 0..events.size {
+    fires_only_at(events, armed, fired) and is_on_due_tick(events, set, fired)
+  })
+    or never_fires(events, armed) and is_canceled_in_time(events, armed, set)
+    or never_fires(events, armed)
+      and is_last_of_its_name(events, armed)
+      and not has_expired(events, set, events.size - 1)
+
+  prove every at in 0..events.size { rules.fault_at(events, at) is none }
+  if rules.first_firing(events, armed, events.size) is some(fired) {
+    firing_is_judged(events, armed, set, fired)
+    due_ticks_agree(events, set, fired)
+    prove every at in 0..events.size {
+      if fires(events, armed, at) { at == fired }
+    } by {
+      firing_is_judged(events, armed, set, at)
+    }
+
+    prove fires_only_at(events, armed, fired) and is_on_due_tick(events, set, fired)
+  } else if not is_canceled_in_time(events, armed, set) {
+    never_ends(events, armed, set)
+    if has_expired(events, set, events.size - 1) { due_by_expiry(events, set, events.size - 1) }
+  }
+}
+
+// An update that comes once the deadline has passed excuses neither a late firing nor a missing
+// one, whatever it asks for, and whatever updates and cancels follow it.
+pub proof fn late_update_excuses_nothing(trace: Recording, armed: Int, set: Int, late: Int) {
+  spec events = trace.events
+
+  require is_in_force(events, armed, set, late), updates(events, armed, late)
+  require has_expired(events, set, late)
+
+  claim every fired in 0..events.size {
+    if fires(events, armed, fired) and not is_on_due_tick(events, set, fired) {
+      any found in find_violations(trace) { found.line == events[fired].line }
+    }
+  }
+
+  claim if never_fires(events, armed) and not is_canceled_in_time(events, armed, set) {
+    any found in find_violations(trace) { found.line == events[set].line }
+  }
+
+  prove every at in late..events.size { has_expired(events, set, at) } by {
+    expiry_lasts(events, set, late, at)
+  }
+
+  prove has_deadline(events, armed, set)
+  prove every fired in 0..events.size {
+    if fires(events, armed, fired) and not is_on_due_tick(events, set, fired) {
+      rules.fault_at(events, fired) is not none
+    }
+  } by {
+    firing_is_judged(events, armed, set, fired)
+    due_ticks_agree(events, set, fired)
+  }
+
+  if never_fires(events, armed) and not is_canceled_in_time(events, armed, set) {
+    lost_timeout_is_reported(trace, armed, set)
+  }
+}
+
 // So that the laws above leave no timeout out, each has one deadline, however it's updated.
 pub proof fn every_timeout_has_one_deadline(trace: Recording, armed: Int) {
   spec events = trace.events
@@ -234,6 +303,38 @@ pub proof fn lost_timeout_survives_a_cut(trace: Recording, armed: Int, set: Int,
   never_ends(events, armed, set)
   prove rules.due_tick(events, set) < events[last].tick
   prove rules.fault_at(events, set) is some(:never_fired(_) | :still_waiting(_))
+}
+
+// A name that fires more often than it's armed is always reported, with or without a bad line.
+pub proof fn surplus_firing_is_reported(trace: Recording, name: Str) {
+  spec events = trace.events
+
+  require events.count(other => other.arms(name))
+    < events.count(other => other.action == :fire(name))
+
+  claim any found in find_violations(trace) { found.timeout == name }
+  claim any found in find_violations_if_cut_short(trace) { found.timeout == name }
+
+  each_firing_needs_an_arming(events, name, events.size)
+  prove any found in find_violations(trace) {
+    found.timeout == name and found.fault is :fired_again(_) | :never_armed
+  }
+}
+
+// So is a timeout whose name is armed again before it has fired or been canceled in time.
+pub proof fn abandoned_timeout_is_reported(trace: Recording, armed: Int, set: Int) {
+  spec events = trace.events
+
+  require has_deadline(events, armed, set), not is_last_of_its_name(events, armed)
+  require never_fires(events, armed), not is_canceled_in_time(events, armed, set)
+
+  claim any found in find_violations(trace) { found.line == events[set].line }
+  claim any found in find_violations_if_cut_short(trace) { found.line == events[set].line }
+
+  never_ends(events, armed, set)
+  prove rules.fault_at(events, set) is some(fault)
+    and (fault is :still_waiting(_)
+      or fault is :never_fired(due) and due < events[events.size - 1].tick)
 }
 
 // No timeout is blamed for what the lost events could have put right: however the run went on, it
@@ -522,6 +623,24 @@ proof fn firing_is_judged(events: [Event], armed: Int, set: Int, fired: Int) {
     or rules.due_tick(events, set) == events[fired].tick
 
   deadlines_agree(events, armed, set, fired)
+}
+
+proof fn each_firing_needs_an_arming(events: [Event], name: Str, end: Int) {
+  spec firings = events[..end].count(other => other.action == :fire(name))
+  spec armings = events[..end].count(other => other.arms(name))
+  spec is_unused = rules.latest_arming(events, name, end) is some(armed)
+    and rules.first_firing(events, armed, end) is none
+
+  require 0 <= end <= events.size
+
+  claim firings + (if is_unused { 1 } else { 0 }) <= armings or any at in 0..end {
+    events[at].action == :fire(name)
+      and rules.fault_at(events, at) is some(:fired_again(_) | :never_armed)
+  }
+
+  decreases end
+
+  if end > 0 { each_firing_needs_an_arming(events, name, end - 1) }
 }
 
 proof fn due_ticks_agree(events: [Event], set: Int, at: Int) {
