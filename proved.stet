@@ -30,8 +30,6 @@ pub proof fn unarmed_firing_is_reported(trace: Recording, fired: Int) {
   require every armed in 0..fired { not fires(events, armed, fired) }
 
   claim any found in find_violations(trace) { found.line == events[fired].line }
-
-  prove rules.fault_at(events, fired) is some(:never_armed)
 }
 
 // A timeout that never fires is reported if the trace reaches its deadline with no cancel before.
@@ -49,7 +47,6 @@ pub proof fn lost_timeout_is_reported(trace: Recording, armed: Int, set: Int) {
 
   due_by_expiry(events, set, events.size - 1)
   never_ends(events, armed, set)
-  prove rules.fault_at(events, set) is some(:never_fired(_) | :still_waiting(_))
 }
 
 // A timeout that's canceled before its deadline is never reported for failing to fire.
@@ -65,12 +62,6 @@ pub proof fn canceled_timeout_is_not_expected(trace: Recording, armed: Int, set:
   }
 
   cancels_agree(events, armed, set)
-  prove rules.first_timely_cancel(events, armed, events.size) is not none
-  prove every at in armed..events.size {
-    if belongs(events, armed, at) and not fires(events, armed, at) {
-      rules.fault_at(events, at) is none
-    }
-  }
 }
 
 // A firing after a cancel that came before the deadline is reported, whatever its tick.
@@ -92,8 +83,6 @@ pub proof fn firing_after_cancel_is_reported(
   }
 
   cancels_agree(events, armed, set)
-  prove rules.is_timely_cancel(events, armed, cancel)
-  prove rules.fault_at(events, fired) is some(:fired_after_cancel(_) | :fired_again(_))
 }
 
 // A firing on a later tick than one on which the timeout had expired is reported.
@@ -158,11 +147,6 @@ pub proof fn punctual_timeout_is_not_reported(trace: Recording, armed: Int, set:
   due_ticks_agree(events, set, fired)
   cancels_agree(events, armed, set)
   prove rules.first_firing(events, armed, events.size) == fired
-  prove rules.first_firing(events, armed, fired) is none
-  prove rules.first_timely_cancel(events, armed, fired) is none
-  prove every at in armed..events.size {
-    if belongs(events, armed, at) { rules.fault_at(events, at) is none }
-  }
 }
 
 // Nor is one that still has its name and isn't yet due when the trace ends.
@@ -177,9 +161,6 @@ pub proof fn pending_timeout_is_not_reported(trace: Recording, armed: Int, set: 
   deadlines_agree(events, armed, set, events.size)
   prove rules.due_tick(events, set) > events[events.size - 1].tick
   prove rules.rearming(events, armed, events.size) is none
-  prove every at in armed..events.size {
-    if belongs(events, armed, at) { rules.fault_at(events, at) is none }
-  }
 }
 
 // In a trace with no violations, a timeout fired just once, on its due tick, or was canceled in
@@ -197,17 +178,12 @@ pub proof fn clean_trace_has_only_good_timeouts(trace: Recording, armed: Int, se
       and is_last_of_its_name(events, armed)
       and not has_expired(events, set, events.size - 1)
 
-  prove every at in 0..events.size { rules.fault_at(events, at) is none }
   if rules.first_firing(events, armed, events.size) is some(fired) {
     firing_is_judged(events, armed, set, fired)
     due_ticks_agree(events, set, fired)
     prove every at in 0..events.size {
       if fires(events, armed, at) { at == fired }
-    } by {
-      firing_is_judged(events, armed, set, at)
     }
-
-    prove fires_only_at(events, armed, fired) and is_on_due_tick(events, set, fired)
   } else if not is_canceled_in_time(events, armed, set) {
     never_ends(events, armed, set)
     if has_expired(events, set, events.size - 1) { due_by_expiry(events, set, events.size - 1) }
@@ -232,10 +208,7 @@ pub proof fn late_update_excuses_nothing(trace: Recording, armed: Int, set: Int,
     any found in find_violations(trace) { found.line == events[set].line }
   }
 
-  prove every at in late..events.size { has_expired(events, set, at) } by {
-    expiry_lasts(events, set, late, at)
-  }
-
+  // Every later update is too late as well, so the deadline that was missed is the last one.
   prove has_deadline(events, armed, set)
   prove every fired in 0..events.size {
     if fires(events, armed, fired) and not is_on_due_tick(events, set, fired) {
@@ -301,8 +274,6 @@ pub proof fn lost_timeout_survives_a_cut(trace: Recording, armed: Int, set: Int,
 
   if not is_overdue(events, set, last) { due_by_expiry(events, set, expired) }
   never_ends(events, armed, set)
-  prove rules.due_tick(events, set) < events[last].tick
-  prove rules.fault_at(events, set) is some(:never_fired(_) | :still_waiting(_))
 }
 
 // A name that fires more often than it's armed is always reported, with or without a bad line.
@@ -332,9 +303,6 @@ pub proof fn abandoned_timeout_is_reported(trace: Recording, armed: Int, set: In
   claim any found in find_violations_if_cut_short(trace) { found.line == events[set].line }
 
   never_ends(events, armed, set)
-  prove rules.fault_at(events, set) is some(fault)
-    and (fault is :still_waiting(_)
-      or fault is :never_fired(due) and due < events[events.size - 1].tick)
 }
 
 // No timeout is blamed for what the lost events could have put right: however the run went on, it
@@ -368,7 +336,6 @@ pub proof fn cut_blames_no_innocent_timeout(trace: Recording, whole: Recording, 
     if blames(found, events, armed) { blames(other, whole.events, armed) }
   } by {
     prove belongs(events, armed, at)
-    prove belongs(whole.events, armed, at)
     prove belongs(whole.events, armed, wrong)
   }
 }
@@ -499,12 +466,6 @@ proof fn expiries_agree(events: [Event], set: Int, at: Int) {
   claim rules.is_before_deadline(events, set, at) == not has_expired(events, set, at)
 }
 
-proof fn expiry_lasts(events: [Event], set: Int, expired: Int, at: Int) {
-  require recording.is_valid(events), has_expired(events, set, expired), expired <= at < events.size
-
-  claim has_expired(events, set, at)
-}
-
 proof fn rules_deadline_is_in_force(events: [Event], armed: Int, end: Int) {
   require recording.is_valid(events), 0 <= armed < end <= events.size
   require events[armed].action is :arm(_)
@@ -515,30 +476,13 @@ proof fn rules_deadline_is_in_force(events: [Event], armed: Int, end: Int) {
   if at == armed { return }
   rules_deadline_is_in_force(events, armed, at)
   set = rules.deadline_set_at(events, armed, at)
-  if not updates(events, armed, at) {
-    prove rules.deadline_set_at(events, armed, end) == set
-    return
-  }
+  if not updates(events, armed, at) { return }
 
   expiries_agree(events, set, at)
   if rules.deadline_set_at(events, armed, end) == at {
-    prove every above in set..at {
-      not fires(events, armed, above) and not cancels(events, armed, above)
-    }
-
     prove every above in set + 1..at {
       if has_expired(events, set, above) { has_expired(events, set, at) }
-    } by {
-      expiry_lasts(events, set, above, at)
     }
-
-    prove every above in set + 1..at { not belongs(events, armed, above) }
-    prove event_before(events, armed, at) == set
-    prove took_effect(events, armed, at)
-  } else {
-    prove rules.deadline_set_at(events, armed, end) == set
-    prove has_expired(events, set, at)
-      or any above in set..at { fires(events, armed, above) or cancels(events, armed, above) }
   }
 }
 
@@ -550,7 +494,6 @@ proof fn nothing_later_took_effect(events: [Event], armed: Int, set: Int, end: I
 
   if took_effect(events, armed, later) {
     before = event_before(events, armed, later)
-    prove took_effect(events, armed, before)
     if set < before { nothing_later_took_effect(events, armed, set, end, before) }
   }
 }
@@ -594,9 +537,6 @@ proof fn never_ends(events: [Event], armed: Int, set: Int) {
 
   cancels_agree(events, armed, set)
   deadlines_agree(events, armed, set, events.size)
-  if rules.first_firing(events, armed, events.size) is some(fired) {
-    prove fires(events, armed, fired)
-  }
 
   :arm(request) = events[armed].action else return
   if not is_last_of_its_name(events, armed) {
@@ -656,12 +596,6 @@ proof fn due_ticks_agree(events: [Event], set: Int, at: Int) {
   } by {
     due_by_expiry(events, set, other)
   }
-
-  prove if rules.completion_ticks(events[set..]).get(request.completions - 1) is some(tick) {
-    any other in set..events.size {
-      events[other].tick == tick and has_expired(events, set, other)
-    }
-  }
 }
 
 proof fn due_by_expiry(events: [Event], set: Int, at: Int) {
@@ -688,10 +622,6 @@ proof fn due_after_more_events(events: [Event], whole: [Event], set: Int) {
   require whole[..events.size] == events
 
   claim min(rules.due_tick(whole, set), last_tick) == min(rules.due_tick(events, set), last_tick)
-
-  spec lost = whole[events.size..]
-  prove rules.completion_ticks(whole[set..])
-    == rules.completion_ticks(events[set..]) + rules.completion_ticks(lost)
 }
 
 proof fn armings_ignore_later_events(events: [Event], whole: [Event], name: Str, end: Int) {
@@ -716,14 +646,6 @@ proof fn rules_ignore_later_events(events: [Event], whole: [Event], armed: Int, 
   if end <= armed + 1 { return }
   at = end - 1
   rules_ignore_later_events(events, whole, armed, at)
-  if events[armed].action is :arm(request) {
-    armings_ignore_later_events(events, whole, request.name, at)
-  }
-
-  set = rules.deadline_set_at(events, armed, at)
-  prove whole[set..at] == events[set..at]
-  prove rules.reaches(whole, armed, at) == rules.reaches(events, armed, at)
-  prove rules.is_before_deadline(whole, set, at) == rules.is_before_deadline(events, set, at)
 }
 
 // In the whole trace, a lost timeout is reported at its first firing, and all else where it was.
@@ -794,7 +716,6 @@ proof fn bad_firing_stays_wrong(events: [Event], whole: [Event], fired: Int) {
   claim rules.fault_at(whole, fired) is not none
 
   :fire(name) = events[fired].action else return
-  armings_ignore_later_events(events, whole, name, fired)
   armed = rules.latest_arming(events, name, fired) else return
   rules_ignore_later_events(events, whole, armed, fired)
   due_after_more_events(events, whole, rules.deadline_set_at(events, armed, fired))

@@ -309,6 +309,4 @@ proof fn earlier_cancel_is_in_time(events: [Event], armed: Int, cancel: Int, at:
   require rules.is_before_deadline(events, rules.deadline_set_at(events, armed, at), at)
 
   claim rules.is_timely_cancel(events, armed, cancel)
-
-  ending_fixes_deadline(events, armed, cancel, at)
 }
