@@ -4,7 +4,7 @@
 There are none.
 
 ## Rules that must always hold
-Rules 1 to 4, 11 and 13 are about a trace that can be read and isn't rejected. Each arming is a timeout of its own, and a firing, a cancel or an update belongs to the latest arming of its name above it.
+Rules 1 to 4 and 11 to 13 are about a trace that can be read and isn't rejected. Rule 12 also holds of the lines above a bad one. Each arming is a timeout of its own, and a firing, a cancel or an update belongs to the latest arming of its name above it.
 
 1. A timeout is due on the earlier of two ticks: that of the Nth completion after its arming, and its arming tick plus T. Once an update has taken effect, N and T are those of the last one that did, and count from it. If it fires on any other tick, I'm told, with the file and the line.
 2. A timeout that fires twice is always reported.

@@ -143,6 +143,8 @@ fn Timeout.note(edit self, events: [Event], at: Size, arrived: Size) {
   next = events[at]
   is_in_time = next.tick < @deadline.expiry and not @deadline.has_enough(arrived)
   prove is_in_time == rules.is_before_deadline(events, @deadline.set_at, at)
+
+  // The rules let any cancel stop an update. That's the same, since it was in time if this is.
   prove every above in 0..at {
     if is_in_time
         and rules.reaches(events, @armed_at, above)
