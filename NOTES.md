@@ -1,12 +1,17 @@
 # Notes
 
 ## Open questions about the spec
-There are none.
+**May a limit on violations hide a double firing or a lost timeout?** The ticket that added the limit replaces every violation past it with a count. But SPEC.md and rules 2, 3, 8 and 12 say that some things are always reported, the ticket doesn't name those rules, and a count doesn't say that any of them happened. So the rules win, and these are listed even past the limit:
+- a timeout's second firing, but not its later ones
+- a timeout that never fired, or was still waiting, if the trace reached the tick on which it was due
+- the first firing of a name that hasn't been armed, since by that line it has fired more often than it was armed
+
+So a run that loses a million timeouts, or fires each of them twice, still gives a million findings. If a count is enough for those too, the four rules need to say so.
 
 ## Rules that must always hold
-Rules 1 to 4 and 11 to 13 are about a trace that can be read and isn't rejected. Rule 12 also holds of the lines above a bad one. Each arming is a timeout of its own, and a firing, a cancel or an update belongs to the latest arming of its name above it.
+Rules 1 to 4 and 11 to 13 are about a trace that can be read and isn't rejected. Rule 12 also holds of the lines above a bad one. Each arming is a timeout of its own, and a firing, a cancel or an update belongs to the latest arming of its name above it. A violation that's only counted isn't reported, so rules 2, 3, 8 and 12 hold whatever limit I give on violations.
 
-1. A timeout is due on the earlier of two ticks: that of the Nth completion after its arming, and its arming tick plus T. Once an update has taken effect, N and T are those of the last one that did, and count from it. If it fires on any other tick, I'm told, with the file and the line.
+1. A timeout is due on the earlier of two ticks: that of the Nth completion after its arming, and its arming tick plus T. Once an update has taken effect, N and T are those of the last one that did, and count from it. If it fires on any other tick, I'm told, with the file and the line. Past a limit that I gave, it's only counted under its file.
 2. A timeout that fires twice is always reported.
 3. A timeout that never fires, although its deadline passed within the trace, is always reported.
 4. A timeout that was canceled before its deadline is never expected to fire, and one that behaved is never reported.
@@ -19,6 +24,9 @@ Rules 1 to 4 and 11 to 13 are about a trace that can be read and isn't rejected.
 11. In a trace with no findings, every arming fired exactly once, on its due tick, or was canceled in time and never fired, or is the last of its name and isn't yet due when the trace ends.
 12. A name that fires more often than it's armed is always reported, however often it's updated.
 13. An update that comes too late never excuses a late or missing firing.
+14. A report has no findings with a limit on violations exactly when it has none without one.
+15. For each trace, the violations listed and the count of those not listed add up to the violations that it has with no limit.
+16. A violation that's listed is just as it would be with no limit, and in the same order.
 
 ## Other rules
 - A trace that isn't rejected holds the whole of its last tick, so a timeout that's due then and hasn't fired is reported.
@@ -30,6 +38,7 @@ Rules 1 to 4 and 11 to 13 are about a trace that can be read and isn't rejected.
 - A firing is never put down to an earlier holder of its name, so a stale one on the new timeout's due tick passes if the new one never fires.
 - An update takes effect if its timeout hasn't fired or been canceled in time, and it's in time by the same test as a cancel, ties included. Any other update, or one whose name hasn't been armed above it, only shows that time has passed.
 - A timeout that never fired, or was still waiting, is reported with the line and tick of its last update that took effect, or else of its arming.
+- A violation that's listed whatever the limit still uses up one of the first K places, if it falls in them. Above a bad line, a timeout that was still waiting is listed past the limit if it was due on or before the last good tick.
 - A file of over 1 GiB is reported as unreadable, unless the caller gives another `max_trace_bytes`.
 - Completions aren't matched with submissions. One with no submission still counts, and so does each of several for one submission.
 - A timeout's firing, cancel or update isn't a completion for other timeouts.
