@@ -9,6 +9,7 @@ must only panic explicitly
 import grants
 import io
 import printf
+import ./excerpt
 import ./listing { Listing, list_files }
 import ./recording { Parsed }
 import ./replay
@@ -26,7 +27,12 @@ pub data Report { trace_count: Size, findings: List<Finding> }
 pub data Finding { file: Text, problem: Problem }
 
 // A trace that couldn't be checked is a finding too, so that it can't be taken for a clean one.
-pub type Problem = violation(Violation) | rejected(BadLine) | unreadable(io.Error) | no_events
+pub type Problem =
+  | violation(Violation)
+  | rejected(BadLine)
+  | unreadable(io.Error)
+  | no_events
+  | not_listed(count: Size)  // how many of the trace's violations `max_violations` left out
 
 // The folder has no traces. That's most likely the wrong folder, so it doesn't count as a pass.
 pub data NoTraces {}
@@ -51,6 +57,8 @@ Finding is Shown {
         " it's too large for max_trace_bytes, or for the handle's own limit"
       :unreadable(error) => " {error.reason}"
       :no_events => " trace has no events"
+      :not_listed(1) => " 1 violation not listed"
+      :not_listed(count) => " {count} violations not listed"
     }
 
     printf.replace_control_chars(@file) + ":" + printf.replace_control_chars(rest)
@@ -64,9 +72,13 @@ pub const default_max_trace_bytes: Size = 1 << 30
 // that's larger than `max_trace_bytes` is reported as unreadable, since running out of memory would
 // end the caller's program. So is a subfolder that can't be listed. Fails with an io.Error if the
 // top folder can't be listed, or the task is canceled or out of time.
+//
+// With `max_violations`, each trace lists that many and counts the rest. But even past that, it
+// lists a timeout that fired twice or never fired, and a name that fired before it was armed.
 pub fn check_folder(
   folder: grants.Readable,
   max_trace_bytes: Size = default_max_trace_bytes,
+  max_violations: Size? = none,
 ) -> Report fails NoTraces | io.Error uses files.read {
   // However a file is reached, it's read under the caller's limit, and under no lower one.
   claim before grants.Readable.read(_, _, max_bytes) { max_bytes == max_trace_bytes }
@@ -80,8 +92,10 @@ pub fn check_folder(
 
   // Every file that's listed is checked once, in order, and all of its problems are reported.
   claim list_files.calls.size == 1
-  claim before check_file(_, file) {
-    last list_files returned listed and listed.traces.get(check_file.calls.size) == file
+  claim before check_file(_, file, _, limit) {
+    last list_files returned listed
+      and listed.traces.get(check_file.calls.size) == file
+      and limit == max_violations
   }
 
   claim if succeeds {
@@ -101,7 +115,7 @@ pub fn check_folder(
   }
 
   // The harm: nothing that's wrong with a trace that was read is missing from the report.
-  claim if succeeds { has_all_that_was_read(result.findings) }
+  claim if succeeds { has_all_that_was_read(result.findings, max_violations) }
 
   // And a report is only clean if each subfolder was listed, and each trace was read and clean.
   claim if succeeds and result.findings.is_empty() {
@@ -109,7 +123,7 @@ pub fn check_folder(
       and listed.unlisted.is_empty()
       and grants.Readable.read never failed
       and every grants.Readable.read returned contents {
-        if check_contents(contents) returns problems { problems.is_empty() }
+        if check_contents(contents, none) returns problems { problems.is_empty() }
       }
   }
 
@@ -120,10 +134,10 @@ pub fn check_folder(
   for at, trace in traces {
     invariant check_file.calls.size == at and check_file never failed
     invariant findings == findings_so_far(traces)
-    invariant has_all_that_was_read(findings)
+    invariant has_all_that_was_read(findings, max_violations)
     invariant if findings.is_empty() { grants.Readable.read never failed }
 
-    problems = check_file(folder, trace, max_trace_bytes)
+    problems = check_file(folder, trace, max_trace_bytes, max_violations)
     spec earlier = findings
     for done, problem in problems {
       invariant findings == earlier + findings_in(trace, problems[..done])
@@ -134,7 +148,7 @@ pub fn check_folder(
     prove has_all(findings, trace, problems)
     proof adding_loses_nothing(earlier, findings_in(trace, problems))
     prove every grants.Readable.read(_, file) returned contents {
-      if check_contents(contents) returns found {
+      if check_contents(contents, max_violations) returns found {
         has_all(earlier, file, found) or file == trace and found == problems
       }
     }
@@ -151,13 +165,20 @@ pub fn check_folder(
   Report { trace_count: traces.size, findings }
 }
 
-fn check_file(folder: grants.Readable, file: Str, limit: Size) -> List<Problem> fails io.Error {
+fn check_file(
+  folder: grants.Readable,
+  file: Str,
+  max_trace_bytes: Size,
+  max_violations: Size?,
+) -> List<Problem> fails io.Error {
   // The whole file is read once, and its problems are those of its contents.
   claim grants.Readable.read.calls.size == 1
-  claim before grants.Readable.read(_, name, max_bytes) { name == file and max_bytes == limit }
+  claim before grants.Readable.read(_, name, max_bytes) {
+    name == file and max_bytes == max_trace_bytes
+  }
 
   claim every grants.Readable.read(_, name) returned contents {
-    name == file and succeeds and result == check_contents(contents)
+    name == file and succeeds and result == check_contents(contents, max_violations)
   }
 
   // A file that can't be read is a problem, and only stops the check if the others would fail too.
@@ -169,15 +190,15 @@ fn check_file(folder: grants.Readable, file: Str, limit: Size) -> List<Problem> 
     }
   }
 
-  contents = folder.read(file, limit) catch e {
+  contents = folder.read(file, max_trace_bytes) catch e {
     listing.fail_if_interrupted(folder, e)
     return [:unreadable(e)]
   }
 
-  check_contents(contents)
+  check_contents(contents, max_violations)
 }
 
-fn check_contents(contents: [u8]) -> List<Problem> {
+fn check_contents(contents: [u8], max_violations: Size?) -> List<Problem> {
   spec parsed = recording.parse(contents)
 
   // The harm: a file is only called clean if it had an event and was replayed to its end.
@@ -187,24 +208,32 @@ fn check_contents(contents: [u8]) -> List<Problem> {
 
   claim result
     == if parsed.bad_line is some(bad) {
-      problems_for(replay.find_violations_if_cut_short(parsed.trace)) + [Problem.rejected(bad)]
+      problems_for(replay.find_violations_if_cut_short(parsed.trace), max_violations)
+        + [Problem.rejected(bad)]
     } else if parsed.trace.events.is_empty() {
       [Problem.no_events]
     } else {
-      problems_for(replay.find_violations(parsed.trace))
+      problems_for(replay.find_violations(parsed.trace), max_violations)
     }
 
   Parsed { trace, bad_line } = recording.parse(contents)
   if bad_line is some(bad) {
-    return as_problems(replay.find_violations_if_cut_short(trace)) + [:rejected(bad)]
+    violations = replay.find_violations_if_cut_short(trace)
+    return as_problems(violations, max_violations) + [:rejected(bad)]
   }
 
   if trace.events.is_empty() { return [:no_events] }
-  as_problems(replay.find_violations(trace))
+  as_problems(replay.find_violations(trace), max_violations)
 }
 
-fn as_problems(violations: [Violation]) -> List<Problem> {
-  violations.map(violation => :violation(violation))
+fn as_problems(violations: [Violation], max_violations: Size?) -> List<Problem> {
+  limit = max_violations else violations.size
+  if violations.size <= limit { return violations.map(violation => :violation(violation)) }
+
+  var problems = excerpt.choose(violations, limit).map(at => Problem.violation(violations[at]))
+  left_out = violations.size - problems.size
+  if left_out > 0 { problems.push(:not_listed(left_out)) }
+  problems
 }
 
 fn describe_violation(violation: Violation) -> Text {
@@ -232,8 +261,11 @@ fn describe_flaw(flaw: Flaw) -> Text {
 
 // The claims above are written in these terms.
 
-spec fn problems_for(violations: [Violation]) -> [Problem] {
-  violations.map(violation => Problem.violation(violation))
+spec fn problems_for(violations: [Violation], max_violations: Size?) -> [Problem] {
+  limit = max_violations else return violations.map(violation => Problem.violation(violation))
+  listed = excerpt.choose(violations, limit).map(at => Problem.violation(violations[at]))
+  left_out = violations.size - listed.size
+  listed + if left_out > 0 { [Problem.not_listed(left_out)] } else { [] }
 }
 
 spec fn findings_in(file: Text, problems: [Problem]) -> [Finding] {
@@ -261,9 +293,11 @@ spec fn gathered(files: [Text], results: [List<Problem>]) -> [Finding] {
   gathered(files, results[..results.size - 1]) + findings_in(file, problems)
 }
 
-spec fn has_all_that_was_read(findings: [Finding]) -> Bool {
+spec fn has_all_that_was_read(findings: [Finding], max_violations: Size?) -> Bool {
   every grants.Readable.read(_, file) returned contents {
-    if check_contents(contents) returns problems { has_all(findings, file, problems) }
+    if check_contents(contents, max_violations) returns problems {
+      has_all(findings, file, problems)
+    }
   }
 }
 

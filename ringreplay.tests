@@ -30,7 +30,9 @@ fn unreadable(file: Str, reason: system.FsError) -> Finding {
 
 fn put(file: Str, contents: [u8]) { Fs.files[file] = copy contents }
 
-fn check() -> Report { check_folder(grants.fake_folder().readable) }
+fn check(limit: Size? = none) -> Report {
+  check_folder(grants.fake_folder().readable, max_violations: limit)
+}
 
 test "a folder of good traces has no findings" {
   put("a.trace", good)
@@ -364,7 +366,7 @@ test "a cancel fails the call, and isn't blamed on a trace" {
   folder = grants.readable(".")
   _ = tasks.within(1s, () => {
     _ = tasks.sleep(2s)
-    expect check_file(folder, "a", late.size) fails io.Error { reason: :canceled, .. }
+    expect check_file(folder, "a", late.size, none) fails io.Error { reason: :canceled, .. }
     expect check_folder(folder) fails io.Error { reason: :canceled, .. }
   })
 }
@@ -430,7 +432,7 @@ test "a subfolder that has gone by the time it's listed isn't a finding" {
   expect check() == Report { trace_count: 1, findings: [] }
 }
 
-fn messages() -> List<Text> { check().findings.map(finding => "{finding}") }
+fn messages(limit: Size? = none) -> List<Text> { check(limit).findings.map(finding => "{finding}") }
 
 test "each violation prints with its file and line" {
   text = """
@@ -502,9 +504,9 @@ test "above a bad line, an early firing is reported only if it's before the last
 }
 
 // Checks a trace whose lines are separated by " / ".
-fn messages_for(run: Str) -> List<Text> {
+fn messages_for(run: Str, limit: Size? = none) -> List<Text> {
   put("run", run.replace(" / ", "\n"))
-  messages()
+  messages(limit)
 }
 
 const five_ticks = "0 timeout a completions=0 ticks=5"
@@ -594,6 +596,93 @@ test "an update does nothing to a timeout that was canceled, has fired or wasn't
   ]
 }
 
+const three_late = "0 timeout a completions=0 ticks=5 / 0 timeout b completions=0 ticks=5"
+  + " / 0 timeout c completions=0 ticks=5 / 6 fire a / 6 fire b / 7 fire c"
+
+const late_a = "run:4: timeout a fired on tick 6, but was due on tick 5"
+const late_b = "run:5: timeout b fired on tick 6, but was due on tick 5"
+const late_c = "run:6: timeout c fired on tick 7, but was due on tick 5"
+
+test "with a limit, the first violations are listed and the rest are counted" {
+  expect messages_for(three_late, 1) == [late_a, "run: 2 violations not listed"]
+  expect messages_for(three_late, 2) == [late_a, late_b, "run: 1 violation not listed"]
+}
+
+test "a limit that isn't exceeded changes nothing" {
+  expect messages_for(three_late, each(none, 3, 1000, Size.largest())) == [late_a, late_b, late_c]
+}
+
+test "a limit of 0 gives only the count, and nothing for a good trace" {
+  expect messages_for(three_late, 0) == ["run: 3 violations not listed"]
+  expect messages_for("{five_ticks} / 5 fire a", 0).is_empty()
+}
+
+test "each trace has the whole limit to itself" {
+  for file in ["one", "two"] { put(file, three_late.replace(" / ", "\n")) }
+  put("three", "")
+  expect check(1).trace_count == 3
+  expect messages(1) == [
+    "one:4: timeout a fired on tick 6, but was due on tick 5",
+    "one: 2 violations not listed",
+    "three: trace has no events",
+    "two:4: timeout a fired on tick 6, but was due on tick 5",
+    "two: 2 violations not listed",
+  ]
+}
+
+test "the count comes before a rejection, and leaves out what the lost lines could put right" {
+  run = "{three_late} / 7 timeout d completions=0 ticks=9 / 8 fire d"
+  expect messages_for("{run} / 8 fi", 1)
+    == [late_a, "run: 2 violations not listed", malformed_at(9)]
+  expect messages_for("{run} / 9 tick", 1) == [late_a, "run: 3 violations not listed"]
+
+  expect messages_for("{five_ticks} / 5 tick / 5 fi", 0) == [malformed_at(3)]
+}
+
+test "a trace is still replayed to its end once the limit is reached" {
+  run = "{five_ticks} / 0 timeout b completions=1 ticks=9 / 1 cancel a / 2 fire a / 3 fire b"
+    + " / 4 complete x"
+
+  expect messages_for(run, 1) == [
+    "run:4: timeout a fired on tick 2, but was canceled at line 3",
+    "run: 1 violation not listed",
+  ]
+  expect messages_for(run, 0) == ["run: 2 violations not listed"]
+}
+
+test "what can't be checked is reported as it is with no limit" {
+  for (file, text) in [("a", ""), ("b", "oops"), ("c/d", late)] { put(file, text) }
+  file_details.make_symlink("gone", "e")
+  lock("c", :shut)
+  expect check(0) == check() and check().findings.size == 4
+}
+
+test "a limit doesn't hide a double firing, a lost timeout or a firing with no arming" {
+  (more, listed) = each(
+    ("8 fire c", "run:7: timeout c fired on tick 8, but had already fired at line 6"),
+    (
+      "7 timeout d completions=0 ticks=1 / 9 tick",
+      "run:7: timeout d never fired, but was due on tick 8",
+    ),
+    (
+      "7 timeout d completions=0 ticks=1 / 7 timeout d completions=0 ticks=2 / 9 fire d",
+      "run:7: timeout d was still waiting when its name was armed again at line 8",
+    ),
+    ("8 fire d", "run:7: timeout d fired on tick 8, but hadn't been armed"),
+  )
+
+  run = "{three_late} / {more}"
+  expect messages_for(run, 0) == [listed, "run: 3 violations not listed"]
+  expect messages_for(run, 3) == [late_a, late_b, late_c, listed]
+  expect messages_for("{run} / oops", 1)
+    == [late_a, listed, "run: 2 violations not listed", malformed_at(run.count(" / ") + 2)]
+}
+
+test "a violation that's always listed uses up its place within the limit" {
+  expect messages_for("{fired_twice}6 timeout b completions=0 ticks=1 / 8 fire b", 1)
+    == [second_firing, "run: 1 violation not listed"]
+}
+
 test "a trace with no events is a finding, and a .gitkeep isn't a trace" {
   for (file, text) in [("a", ""), ("b", "# nothing"), ("c", "0 tick"), ("d", "oops")] {
     put(file, text)
@@ -679,6 +768,8 @@ test "a rejection prints long names and large numbers in full" {
   expect message_for(:rejected(backwards))
     == "{start} ticks go backwards, from 18446744073709551615 to 18446744073709551614"
 }
+
+expect message_for(:not_listed(999_990)) == "{long_name}: 999990 violations not listed"
 
 test "an unreadable file prints its whole path, however long" {
   file = "{"d".repeat(200)}/".repeat(5) + "run-7"
