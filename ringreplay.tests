@@ -683,6 +683,23 @@ test "a violation that's always listed uses up its place within the limit" {
     == [second_firing, "run: 1 violation not listed"]
 }
 
+test "past the limit, each timeout that keeps firing is listed just once" {
+  run = "{fired_twice}6 fire a / 6 timeout a completions=0 ticks=1" + " / 7 fire a".repeat(3)
+  expect messages_for(run, each(0, 1)) == [
+    second_firing,
+    "run:7: timeout a fired on tick 7, but had already fired at line 6",
+    "run: 2 violations not listed",
+  ]
+}
+
+test "past the limit, each name that fires with no arming is listed just once" {
+  expect messages_for("0 fire a / 1 fire a / 2 fire b / 3 fire a / 4 fire b", each(0, 1)) == [
+    "run:1: timeout a fired on tick 0, but hadn't been armed",
+    "run:3: timeout b fired on tick 2, but hadn't been armed",
+    "run: 3 violations not listed",
+  ]
+}
+
 test "a trace with no events is a finding, and a .gitkeep isn't a trace" {
   for (file, text) in [("a", ""), ("b", "# nothing"), ("c", "0 tick"), ("d", "oops")] {
     put(file, text)
