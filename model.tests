@@ -134,6 +134,25 @@ fn Model.judge(edit self, timeout: ModelTimeout) {
   }
 }
 
+// The violations that are listed under a limit.
+pub fn Model.listed(self, limit: Size) -> List<Violation> {
+  var owed_lines = List<Int>()
+  for timeout in @timeouts {
+    if timeout.firings.get(1) is some((line, _)) { owed_lines.push(line) }
+    if timeout.firings.is_empty() and timeout.became_due is not none {
+      owed_lines.push(timeout.set_line)
+    }
+  }
+
+  for name in Name.all {
+    first = @found.first_where(found => found.timeout == name.name) else continue
+    if first.fault is :never_armed { owed_lines.push(first.line) }
+  }
+
+  within_limit = @found.first_items(limit)
+  @found.filter(found => within_limit.has(found) or owed_lines.has(found.line))
+}
+
 // Afterward, `lines` is the trace and `found` is what's wrong with it.
 pub fn run(steps: [Step], is_cut_short: Bool = false) -> Model {
   var model = Model { is_cut_short }

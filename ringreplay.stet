@@ -9,6 +9,7 @@ must only panic explicitly
 import grants
 import io
 import printf
+import ./event { Event }
 import ./excerpt
 import ./listing { Listing, list_files }
 import ./recording { Parsed }
@@ -74,7 +75,8 @@ pub const default_max_trace_bytes: Size = 1 << 30
 // top folder can't be listed, or the task is canceled or out of time.
 //
 // With `max_violations`, each trace lists that many and counts the rest. But even past that, it
-// lists a timeout that fired twice or never fired, and a name that fired before it was armed.
+// lists a timeout that fired twice, one that never fired although its deadline passed, and a name
+// that fired before it was armed.
 pub fn check_folder(
   folder: grants.Readable,
   max_trace_bytes: Size = default_max_trace_bytes,
@@ -208,30 +210,34 @@ fn check_contents(contents: [u8], max_violations: Size?) -> List<Problem> {
 
   claim result
     == if parsed.bad_line is some(bad) {
-      problems_for(replay.find_violations_if_cut_short(parsed.trace), max_violations)
-        + [Problem.rejected(bad)]
+      problems_for(
+        parsed.trace.events,
+        replay.find_violations_if_cut_short(parsed.trace),
+        max_violations,
+      ) + [Problem.rejected(bad)]
     } else if parsed.trace.events.is_empty() {
       [Problem.no_events]
     } else {
-      problems_for(replay.find_violations(parsed.trace), max_violations)
+      problems_for(parsed.trace.events, replay.find_violations(parsed.trace), max_violations)
     }
 
   Parsed { trace, bad_line } = recording.parse(contents)
   if bad_line is some(bad) {
     violations = replay.find_violations_if_cut_short(trace)
-    return as_problems(violations, max_violations) + [:rejected(bad)]
+    return as_problems(trace.events, violations, max_violations) + [:rejected(bad)]
   }
 
   if trace.events.is_empty() { return [:no_events] }
-  as_problems(replay.find_violations(trace), max_violations)
+  as_problems(trace.events, replay.find_violations(trace), max_violations)
 }
 
-fn as_problems(violations: [Violation], max_violations: Size?) -> List<Problem> {
+fn as_problems(events: [Event], violations: [Violation], max_violations: Size?) -> List<Problem> {
   limit = max_violations else violations.size
   if violations.size <= limit { return violations.map(violation => :violation(violation)) }
 
-  var problems = excerpt.choose(violations, limit).map(at => Problem.violation(violations[at]))
-  left_out = violations.size - problems.size
+  listed = excerpt.choose(events, violations, limit)
+  var problems = listed.map(at => Problem.violation(violations[at]))
+  left_out = violations.size - listed.size
   if left_out > 0 { problems.push(:not_listed(left_out)) }
   problems
 }
@@ -261,9 +267,9 @@ fn describe_flaw(flaw: Flaw) -> Text {
 
 // The claims above are written in these terms.
 
-spec fn problems_for(violations: [Violation], max_violations: Size?) -> [Problem] {
+spec fn problems_for(events: [Event], violations: [Violation], max_violations: Size?) -> [Problem] {
   limit = max_violations else return violations.map(violation => Problem.violation(violation))
-  listed = excerpt.choose(violations, limit).map(at => Problem.violation(violations[at]))
+  listed = excerpt.choose(events, violations, limit).map(at => Problem.violation(violations[at]))
   left_out = violations.size - listed.size
   listed + if left_out > 0 { [Problem.not_listed(left_out)] } else { [] }
 }

@@ -121,6 +121,38 @@ test "every four steps between an arming and a bad line agree with a ring that's
   }
 }
 
+fn expect_same_as_model_with_every_limit(steps: [Step], is_cut_short: Bool) {
+  ring = model.run([Step.submit] + steps, is_cut_short)
+  put("run", ring.lines.join("\n") + if is_cut_short { "\noops" } else { "" })
+  for limit in 0..=ring.found.size {
+    var expected = ring.listed(limit).map(violation => Problem.violation(violation))
+    left_out = ring.found.size - expected.size
+    if left_out > 0 { expected.push(:not_listed(left_out)) }
+    if is_cut_short {
+      expected.push(:rejected(BadLine { line: ring.lines.size + 1, flaw: :malformed }))
+    }
+
+    expect check(limit).findings.map(finding => finding.problem) == expected
+  }
+}
+
+test "generated traces agree with a ring, whatever the limit" (
+  steps: List<Step>,
+  is_cut_short: Bool,
+) {
+  expect_same_as_model_with_every_limit(steps, is_cut_short)
+}
+
+test "every three steps after a name is armed again agree with a ring, whatever the limit" {
+  choices: List<Step> = [:wait(1), :complete, :cancel(:a), :fire(:a), :fire(:b), :arm(:a, 1, 1)]
+  start: List<Step> = [:complete, :arm(:a, each(0..=2), each(0..=2)), :arm(:a, 0, 1)]
+  is_cut_short = each(false, true)
+  for code in 0..choices.size.pow(3) {
+    later = List.filled_by(3, place => choices[code / choices.size.pow(place) % choices.size])
+    expect_same_as_model_with_every_limit(start + later, is_cut_short)
+  }
+}
+
 test "any line that isn't UTF-8 is malformed, and hides nothing above it" (
   steps: List<Step>,
   tail: List<u8>,
@@ -698,6 +730,25 @@ test "past the limit, each name that fires with no arming is listed just once" {
     "run:3: timeout b fired on tick 2, but hadn't been armed",
     "run: 3 violations not listed",
   ]
+}
+
+test "past the limit, a timeout that was still waiting is listed only if its deadline passed" {
+  run = "0 complete w / {five_ticks} / 1 update a completions=2 ticks=5 / 2 complete x"
+    + " / 2 timeout a completions=0 ticks=9"
+
+  waiting = "run:3: timeout a was still waiting when its name was armed again at line 5"
+  expect messages_for("{run} / 5 tick", 0) == ["run: 1 violation not listed"]
+  expect messages_for("{run} / 6 tick", 0) == [waiting]
+  expect messages_for("{run} / 3 complete y", 0) == [waiting]
+  expect messages_for("{run} / 6 tick / 6 fi", 0) == [waiting, malformed_at(7)]
+  expect messages_for("{run} / oops / 6 tick", 0)
+    == ["run: 1 violation not listed", malformed_at(6)]
+}
+
+test "past the limit, the largest deadline doesn't wrap around" {
+  request = "timeout a completions={last_tick} ticks={last_tick}"
+  expect messages_for("1 {request} / 2 complete x / {last_tick} {request}", 0)
+    == ["run: 1 violation not listed"]
 }
 
 test "a trace with no events is a finding, and a .gitkeep isn't a trace" {
