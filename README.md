@@ -20,6 +20,7 @@ Every file in the folder and below it is replayed as a trace of its own. The one
 | Problem | Meaning |
 |-|-|
 | `:violation(v)` | A timeout misbehaved. `v` has the `line`, the `tick`, the `timeout`'s name and a `fault` (below). |
+| `:not_listed(count)` | The trace has this many more violations, which your `max_violations` left out (below). |
 | `:rejected(bad)` | The trace was only replayed down to its first bad line (below). `bad` has that `line`, and a `flaw`: `:malformed` or `:ticks_go_backwards(from, to)`. |
 | `:no_events` | The trace has no event and no bad line, as when its run crashed before it wrote anything. One `tick` line is an event. |
 | `:unreadable(error)` | The file couldn't be read, or is too large (below). Or `file` is a subfolder that couldn't be listed, which isn't in `trace_count`. |
@@ -37,6 +38,27 @@ To try it, build the demo and run it on the sample traces:
     6 findings in 4 traces
 
 One trace is held in memory at a time. One of 8 million lines (250 MB) took about 2 seconds and 1 GB. So that a stray core dump can't use up your memory, a file of over 1 GiB is reported as unreadable. To change that limit, write `check_folder(folder, max_trace_bytes: 4 << 30)`. A file within the limit can still be too much for a small machine, and then your program ends.
+
+### Limiting the violations that are listed
+One bad run can have a million violations. To list just the first few of each trace and count the rest, write `check_folder(folder, max_violations: 10)`. The limit may be 0, and by default there's none. The demo takes it as a second argument:
+
+    $ tmp/demo demo/traces 0
+    buggy.trace:3: timeout idle never fired, but was due on tick 15
+    buggy.trace:7: timeout batch fired on tick 11, but had already fired at line 6
+    buggy.trace: 1 violation not listed
+    clock-skew.trace:3: trace rejected: ticks go backwards, from 7 to 6
+    server.trace:6: timeout slot-1 never fired, but was due on tick 28
+    server.trace: 1 violation not listed
+    6 findings in 4 traces
+
+As that shows, **some violations are listed even past the limit,** since they must always be reported:
+- a timeout's second firing, but not its later ones
+- a timeout that never fired or was still waiting, if the trace reached the tick on which it was due
+- the first firing of each name that hasn't been armed
+
+So a run that loses a million timeouts, or fires each of them twice, still gives a million findings.
+
+The count comes after the trace's listed violations and before any rejection, and only if something was left out. Each trace has the whole limit to itself, and is replayed as far as it is with none. A rejection, a trace with no events and anything unreadable are always reported, and use none of it. The two faults that are left out above a bad line (below) aren't counted.
 
 ## Traces
 A trace has one event on each line, which begins with its tick. Blank lines, and lines that begin with `#`, are skipped. A line with a byte that isn't UTF-8 is malformed, even if it's a comment.

@@ -7,9 +7,10 @@ trap 'rm -rf "$work"' EXIT
 stet build demo/main.stet -o "$work/demo"
 
 # Expects the demo, given the folder $1, to exit with $2 and to print what's on standard input.
+# If there's a $3, it's the limit on violations.
 expect() {
   code=0
-  "$work/demo" "$1" > "$work/printed" < /dev/null || code=$?
+  "$work/demo" "$1" ${3+"$3"} > "$work/printed" < /dev/null || code=$?
   diff - "$work/printed"
   test "$code" = "$2"
 }
@@ -23,6 +24,18 @@ server.trace:6: timeout slot-1 never fired, but was due on tick 28
 server.trace:7: timeout slot-1 was still waiting when its name was armed again at line 8
 6 findings in 4 traces
 END
+
+expect demo/traces 1 0 <<'END'
+buggy.trace:3: timeout idle never fired, but was due on tick 15
+buggy.trace:7: timeout batch fired on tick 11, but had already fired at line 6
+buggy.trace: 1 violation not listed
+clock-skew.trace:3: trace rejected: ticks go backwards, from 7 to 6
+server.trace:6: timeout slot-1 never fired, but was due on tick 28
+server.trace: 1 violation not listed
+6 findings in 4 traces
+END
+
+expect demo/traces 2 -1 < /dev/null
 
 mkdir "$work/traces"
 expect "$work/traces" 2 < /dev/null
@@ -117,3 +130,26 @@ awk -v folder="$work/many" 'BEGIN {
   print "102,999 findings in 3,000 traces"
 }' > "$work/many.expected"
 expect "$work/many" 1 < "$work/many.expected"
+
+# A million timeouts each fire a tick late, and only the first ten are listed.
+mkdir "$work/flood"
+awk -v n=1000000 'BEGIN {
+  for (i = 1; i <= n; i++) print "0 timeout t" i, "completions=0 ticks=5"
+  for (i = 1; i <= n; i++) print "6 fire t" i
+}' > "$work/flood/run"
+awk 'BEGIN {
+  for (i = 1; i <= 10; i++) {
+    print "run:" (1000000 + i) ": timeout t" i " fired on tick 6, but was due on tick 5"
+  }
+  print "run: 999990 violations not listed"
+  print "11 findings in 1 trace"
+}' > "$work/flood.expected"
+expect "$work/flood" 1 10 < "$work/flood.expected"
+
+# A double firing below all of those is still listed.
+echo "7 fire t500000" >> "$work/flood/run"
+expect "$work/flood" 1 0 <<'END'
+run:2000001: timeout t500000 fired on tick 7, but had already fired at line 1500000
+run: 1000000 violations not listed
+2 findings in 1 trace
+END
