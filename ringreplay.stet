@@ -231,13 +231,23 @@ fn check_contents(contents: [u8], max_violations: Size?) -> List<Problem> {
   as_problems(trace.events, replay.find_violations(trace), max_violations)
 }
 
-fn as_problems(events: [Event], violations: [Violation], max_violations: Size?) -> List<Problem> {
+fn as_problems(
+  events: [Event],
+  take violations: List<Violation>,
+  max_violations: Size?,
+) -> List<Problem> {
   limit = max_violations else violations.size
   if violations.size <= limit { return violations.map(violation => :violation(violation)) }
 
-  listed = excerpt.choose(events, violations, limit)
-  var problems = listed.map(at => Problem.violation(violations[at]))
-  left_out = violations.size - listed.size
+  // The violations are moved and not copied, which pays for choosing among them.
+  is_listed = excerpt.choose(events, violations, limit)
+  var problems = List<Problem>()
+  problems.reserve(is_listed.count(flag => flag) + 1)
+  for at, found in take violations {
+    if is_listed[at] { problems.push(:violation(found)) }
+  }
+
+  left_out = is_listed.size - problems.size
   if left_out > 0 { problems.push(:not_listed(left_out)) }
   problems
 }
@@ -269,7 +279,11 @@ fn describe_flaw(flaw: Flaw) -> Text {
 
 spec fn problems_for(events: [Event], violations: [Violation], max_violations: Size?) -> [Problem] {
   limit = max_violations else return violations.map(violation => Problem.violation(violation))
-  listed = excerpt.choose(events, violations, limit).map(at => Problem.violation(violations[at]))
+  is_listed = excerpt.choose(events, violations, limit)
+  listed = range_list(0, violations.size)
+    .filter(at => is_listed[at])
+    .map(at => Problem.violation(violations[at]))
+
   left_out = violations.size - listed.size
   listed + if left_out > 0 { [Problem.not_listed(left_out)] } else { [] }
 }
