@@ -14,7 +14,7 @@ pub type Action =
   | cancel(Str)
   | fire(Str)
 
-pub data Event { line: Int, tick: u64, action: Action }
+pub data Event { line: Size, tick: u64, action: Action }
 
 pub spec fn Event.arms(self, name: Str) -> Bool {
   @action is :arm(request) and request.name == name
@@ -49,7 +49,7 @@ pub fn is_ignored(text: Str) -> Bool {
 }
 
 // Reads a line such as "12 fire flush". Returns none if it isn't a well-formed event.
-pub fn parse_event(line: Int, text: Str) -> Event? {
+pub fn parse_event(line: Size, text: Str) -> Event? {
   claim never panics
   claim terminates
   claim if result is some(parsed) { parsed.line == line and syntax.spells(text, parsed) }

@@ -41,7 +41,7 @@ pub fn parse(contents: [u8]) -> Parsed {
   Parsed { trace, bad_line: none }
 }
 
-fn Recording.add_line(edit self, line: Int, content: [u8]) fails BadLine {
+fn Recording.add_line(edit self, line: Size, content: [u8]) fails BadLine {
   from content
 
   proved require every earlier in @events { earlier.line < line }

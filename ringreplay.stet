@@ -14,6 +14,7 @@ import ./excerpt
 import ./listing { Listing, list_files }
 import ./recording { Parsed }
 import ./replay
+import ./rules
 
 pub type Violation = replay.Violation
 pub type Fault = replay.Fault
@@ -125,7 +126,7 @@ pub fn check_folder(
       and listed.unlisted.is_empty()
       and grants.Readable.read never failed
       and every grants.Readable.read returned contents {
-        if check_contents(contents, none) returns problems { problems.is_empty() }
+        if check_contents(contents, max_violations) returns problems { problems.is_empty() }
       }
   }
 
@@ -208,6 +209,11 @@ fn check_contents(contents: [u8], max_violations: Size?) -> List<Problem> {
     parsed.bad_line is none and not parsed.trace.events.is_empty()
   }
 
+  // Whether it's clean doesn't depend on the limit.
+  claim if parsed.bad_line is none and not parsed.trace.events.is_empty() {
+    result.is_empty() == replay.find_violations(parsed.trace).is_empty()
+  }
+
   claim result
     == if parsed.bad_line is some(bad) {
       problems_for(
@@ -236,6 +242,26 @@ fn as_problems(
   take violations: List<Violation>,
   max_violations: Size?,
 ) -> List<Problem> {
+  proved require recording.is_valid(events)
+  proved require every j in 0..violations.size {
+    every i in 0..j { violations[i].line < violations[j].line }
+  }
+
+  proved require every found in violations {
+    any at in 0..events.size { rules.reports(found, events, at) }
+  }
+
+  claim result == problems_for(events, old violations, max_violations)
+
+  // The harm: a limit loses no violation without counting it, and alters or reorders none.
+  claim result.is_empty() == (old violations).is_empty()
+  claim result.sum(problem => violations_in(problem)) == (old violations).size
+  claim every problem in result {
+    problem is :not_listed(1..) or problem is :violation(found) and (old violations).has(found)
+  }
+
+  claim is_in_line_order(result)
+
   limit = max_violations else violations.size
   if violations.size <= limit { return violations.map(violation => :violation(violation)) }
 
@@ -244,6 +270,8 @@ fn as_problems(
   var problems = List<Problem>()
   problems.reserve(is_listed.count(flag => flag) + 1)
   for at, found in take violations {
+    invariant problems == listed_among(events, old violations, limit, at)
+
     if is_listed[at] { problems.push(:violation(found)) }
   }
 
@@ -279,13 +307,44 @@ fn describe_flaw(flaw: Flaw) -> Text {
 
 spec fn problems_for(events: [Event], violations: [Violation], max_violations: Size?) -> [Problem] {
   limit = max_violations else return violations.map(violation => Problem.violation(violation))
-  is_listed = excerpt.choose(events, violations, limit)
-  listed = range_list(0, violations.size)
-    .filter(at => is_listed[at])
-    .map(at => Problem.violation(violations[at]))
-
+  listed = listed_among(events, violations, limit, violations.size)
   left_out = violations.size - listed.size
   listed + if left_out > 0 { [Problem.not_listed(left_out)] } else { [] }
+}
+
+// Those that are listed, of the first `end` violations.
+spec fn listed_among(events: [Event], violations: [Violation], limit: Int, end: Int) -> [Problem] {
+  require end <= violations.size
+
+  claim result.size <= max(end, 0)
+  claim if end <= limit {
+    result == violations[..max(end, 0)].map(violation => Problem.violation(violation))
+  }
+
+  if end <= 0 { return [] }
+  at = end - 1
+  is_listed = at < limit or excerpt.is_owed(events, violations, at)
+  listed_among(events, violations, limit, at)
+    + if is_listed { [Problem.violation(violations[at])] } else { [] }
+}
+
+// How many violations it stands for.
+spec fn violations_in(problem: Problem) -> Int {
+  match problem {
+    :violation(_) => 1
+    :not_listed(count) => count
+    :rejected(_) | :unreadable(_) | :no_events => 0
+  }
+}
+
+// The violations come first, in the order of their lines.
+spec fn is_in_line_order(problems: [Problem]) -> Bool {
+  every j in 0..problems.size {
+    every i in 0..j {
+      problems[i] is :violation(above)
+        and if problems[j] is :violation(below) { above.line < below.line }
+    }
+  }
 }
 
 spec fn findings_in(file: Text, problems: [Problem]) -> [Finding] {
