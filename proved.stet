@@ -7,6 +7,7 @@
 must be proved
 
 import ./event { Event }
+import ./excerpt
 import ./recording { Recording }
 import ./replay { Violation, find_violations, find_violations_if_cut_short }
 import ./rules
@@ -338,6 +339,99 @@ pub proof fn cut_blames_no_innocent_timeout(trace: Recording, whole: Recording, 
     prove belongs(events, armed, at)
     prove belongs(whole.events, armed, wrong)
   }
+}
+
+// In the laws below, `violations` are those of a whole trace or of the events above a bad line, and
+// there are more of them than the caller's limit.
+
+// A timeout that fires twice is still listed as having done so.
+pub proof fn second_firing_survives_a_limit(
+  trace: Recording,
+  violations: [Violation],
+  limit: Size,
+  armed: Int,
+  first: Int,
+  second: Int,
+) {
+  spec events = trace.events
+
+  require violations == find_violations(trace) or violations == find_violations_if_cut_short(trace)
+  require limit < violations.size
+  require first < second, fires(events, armed, first), fires(events, armed, second)
+
+  claim any at, is_listed in excerpt.choose(events, violations, limit) {
+    is_listed and violations[at].fault is :fired_again(_) and blames(violations[at], events, armed)
+  }
+
+  second_firing_is_reported(trace, armed, first, second)
+  second_firing_survives_a_cut(trace, armed, first, second)
+  at = violations.find_where(found => found.line == events[second].line) else return
+  earliest = violations.find_where(found => found.fault == violations[at].fault) else return
+  prove excerpt.is_owed(events, violations, earliest)
+  same_fault_is_same_timeout(events, violations[at], violations[earliest], armed, second)
+}
+
+// So is one that never fired although its deadline passed, if it's reported with no limit.
+pub proof fn lost_timeout_survives_a_limit(
+  trace: Recording,
+  violations: [Violation],
+  limit: Size,
+  armed: Int,
+  set: Int,
+  expired: Int,
+) {
+  spec events = trace.events
+
+  require violations == find_violations(trace) or violations == find_violations_if_cut_short(trace)
+  require limit < violations.size
+  require has_deadline(events, armed, set), has_expired(events, set, expired)
+
+  claim every at, is_listed in excerpt.choose(events, violations, limit) {
+    if violations[at].line == events[set].line { is_listed }
+  }
+
+  due_by_expiry(events, set, expired)
+}
+
+// So is a name that fires more often than it's armed.
+pub proof fn surplus_firing_survives_a_limit(
+  trace: Recording,
+  violations: [Violation],
+  limit: Size,
+  name: Str,
+) {
+  spec events = trace.events
+
+  require violations == find_violations(trace) or violations == find_violations_if_cut_short(trace)
+  require limit < violations.size
+  require events.count(other => other.arms(name))
+    < events.count(other => other.action == :fire(name))
+
+  claim any at, is_listed in excerpt.choose(events, violations, limit) {
+    is_listed
+      and violations[at].timeout == name
+      and violations[at].fault is :fired_again(_) | :never_armed
+  }
+
+  each_firing_needs_an_arming(events, name, events.size)
+  prove any found in find_violations(trace) {
+    found.timeout == name and found.fault is :fired_again(_) | :never_armed
+  }
+
+  earliest = violations.find_where(found => {
+    found.timeout == name and found.fault is :fired_again(_) | :never_armed
+  }) else return
+
+  prove every above in 0..earliest {
+    if violations[earliest].fault is :fired_again(_)
+        and violations[above].fault == violations[earliest].fault {
+      violations[above].timeout == name
+    }
+  } by {
+    same_fault_is_same_name(events, violations[above], violations[earliest])
+  }
+
+  prove excerpt.is_owed(events, violations, earliest)
 }
 
 // Whether the event at `at` is that arming, or a later one with its name that's above the next.
@@ -719,4 +813,46 @@ proof fn bad_firing_stays_wrong(events: [Event], whole: [Event], fired: Int) {
   armed = rules.latest_arming(events, name, fired) else return
   rules_ignore_later_events(events, whole, armed, fired)
   due_after_more_events(events, whole, rules.deadline_set_at(events, armed, fired))
+}
+
+// Two repeated firings that name the same first firing belong to the same arming.
+proof fn repeats_share_an_arming(events: [Event], a: Int, b: Int) {
+  require recording.is_valid(events), 0 <= a < events.size, 0 <= b < events.size
+  require rules.fault_at(events, a) is some(:fired_again(_))
+  require rules.fault_at(events, a) == rules.fault_at(events, b)
+
+  claim events[a].action is :fire(name)
+    and events[b].action == :fire(name)
+    and rules.latest_arming(events, name, a) == rules.latest_arming(events, name, b)
+}
+
+proof fn same_fault_is_same_name(events: [Event], found: Violation, other: Violation) {
+  require recording.is_valid(events), found.fault is :fired_again(_), other.fault == found.fault
+  require any at in 0..events.size { rules.reports(found, events, at) }
+  require any at in 0..events.size { rules.reports(other, events, at) }
+
+  claim other.timeout == found.timeout
+
+  a = range_list(0, events.size).find_where(at => rules.reports(found, events, at)) else return
+  b = range_list(0, events.size).find_where(at => rules.reports(other, events, at)) else return
+  repeats_share_an_arming(events, a, b)
+}
+
+proof fn same_fault_is_same_timeout(
+  events: [Event],
+  found: Violation,
+  other: Violation,
+  armed: Int,
+  fired: Int,
+) {
+  require recording.is_valid(events), found.fault is :fired_again(_), other.fault == found.fault
+  require rules.reports(found, events, fired), fires(events, armed, fired)
+  require any at in 0..events.size { rules.reports(other, events, at) }
+
+  claim blames(other, events, armed)
+
+  again = range_list(0, events.size).find_where(at => rules.reports(other, events, at)) else return
+  repeats_share_an_arming(events, fired, again)
+  owners_agree(events, armed, fired)
+  owners_agree(events, armed, again)
 }
