@@ -288,9 +288,6 @@ pub proof fn surplus_firing_is_reported(trace: Recording, name: Str) {
   claim any found in find_violations_if_cut_short(trace) { found.timeout == name }
 
   each_firing_needs_an_arming(events, name, events.size)
-  prove any found in find_violations(trace) {
-    found.timeout == name and found.fault is :fired_again(_) | :never_armed
-  }
 }
 
 // So is a timeout whose name is armed again before it has fired or been canceled in time.
@@ -320,7 +317,6 @@ pub proof fn cut_blames_no_innocent_timeout(trace: Recording, whole: Recording, 
     }
   }
 
-  prove find_violations(trace).has(found)
   at = range_list(0, events.size).find_where(at => rules.reports(found, events, at)) else return
   wrong = stays_wrong_at(events, whole.events, at)
   if events[at].action is :fire(_) {
@@ -367,6 +363,8 @@ pub proof fn second_firing_survives_a_limit(
   second_firing_survives_a_cut(trace, armed, first, second)
   at = violations.find_where(found => found.line == events[second].line) else return
   earliest = violations.find_where(found => found.fault == violations[at].fault) else return
+
+  // The timeout's earliest repeat is the one that's listed.
   prove excerpt.is_owed(events, violations, earliest)
   same_fault_is_same_timeout(events, violations[at], violations[earliest], armed, second)
 }
@@ -414,9 +412,6 @@ pub proof fn surplus_firing_survives_a_limit(
   }
 
   each_firing_needs_an_arming(events, name, events.size)
-  prove any found in find_violations(trace) {
-    found.timeout == name and found.fault is :fired_again(_) | :never_armed
-  }
 
   earliest = violations.find_where(found => {
     found.timeout == name and found.fault is :fired_again(_) | :never_armed
@@ -430,8 +425,6 @@ pub proof fn surplus_firing_survives_a_limit(
   } by {
     same_fault_is_same_name(events, violations[above], violations[earliest])
   }
-
-  prove excerpt.is_owed(events, violations, earliest)
 }
 
 // Whether the event at `at` is that arming, or a later one with its name that's above the next.
@@ -853,6 +846,4 @@ proof fn same_fault_is_same_timeout(
 
   again = range_list(0, events.size).find_where(at => rules.reports(other, events, at)) else return
   repeats_share_an_arming(events, fired, again)
-  owners_agree(events, armed, fired)
-  owners_agree(events, armed, again)
 }

@@ -70,6 +70,7 @@ pub fn find_violations(trace: Recording) -> List<Violation> {
 
   var violations = List<Violation>()
   for at, next in trace.events {
+    // Every fault so far is reported, and nothing else is.
     invariant every done in 0..at {
       rules.fault_at(events, done) is none
         or any found in violations { rules.reports(found, events, done) }
