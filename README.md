@@ -60,6 +60,8 @@ So a run that loses a million timeouts, or fires each of them twice, still gives
 
 The count comes after the trace's listed violations and before any rejection, and only if something was left out. Each trace has the whole limit to itself, and is replayed as far as it is with none. A rejection, a trace with no events and anything unreadable are always reported, and use none of it. The two faults that are left out above a bad line (below) aren't counted.
 
+A limit saves time when it leaves much out, and otherwise changes it by a few percent. The exception that was measured is a million different names that fire with no arming, which took about a third longer with a limit than without.
+
 ## Traces
 A trace has one event on each line, which begins with its tick. Blank lines, and lines that begin with `#`, are skipped. A line with a byte that isn't UTF-8 is malformed, even if it's a comment.
 
@@ -117,7 +119,7 @@ The proofs run from each folder's entries and each file's bytes to the report th
 
 **The listing** (listing.stet). Every subfolder that's seen is listed in its turn, whatever its name or depth, or else is reported or has gone. An entry that can't be looked up is reported too. Every other entry is a trace, except an empty hidden file. With a handle from `grants.readable_files`, Stet's own walk finds the files, and is never told to leave out a subfolder that isn't reported.
 
-**The report** (ringreplay.stet). Every trace that's listed is read once, whole, with your `max_trace_bytes` as the limit. The report has exactly each file's violations and any rejection, or that it has no events, or the reason that it couldn't be read, under that file's name, and one finding for each subfolder that couldn't be listed. They're sorted by path, however many there are. The call fails only if there's no trace and nothing to report, the listing as a whole fails, or a read is interrupted. A report with no findings means that no subfolder's listing failed, unless it had gone, and that every trace which was listed was read, had an event and was replayed to its end.
+**The report** (ringreplay.stet). Every trace that's listed is read once, whole, with your `max_trace_bytes` as the limit. The report has exactly each file's violations, as far as your `max_violations` lists them (below), and any rejection, or that it has no events, or the reason that it couldn't be read, under that file's name, and one finding for each subfolder that couldn't be listed. They're sorted by path, however many there are. The call fails only if there's no trace and nothing to report, the listing as a whole fails, or a read is interrupted. A report with no findings means that no subfolder's listing failed, unless it had gone, and that every trace which was listed was read, had an event and was replayed to its end.
 
 **A line** (event.stet, against the definitions in syntax.stet). One that isn't UTF-8 is malformed. Otherwise it's skipped exactly when it's blank or a comment. Any other line is read as the event that it spells, with its numbers and its timeout's name in full, and is malformed exactly when it spells none.
 
@@ -135,6 +137,12 @@ The proofs run from each folder's entries and each file's bytes to the report th
 - Above a bad line, a timeout is always reported if it fires twice, or if it was due before the last good tick, never fired and wasn't canceled in time.
 - One that's reported above a bad line would be reported in the whole trace too, whatever the lost events were.
 
+**The limit on violations** (excerpt.stet, ringreplay.stet and proved.stet). The laws above are about the violations before any limit. With one, a trace lists exactly its first `max_violations` and the three kinds that are always listed, and then any count, and then any rejection.
+- A trace has no findings with a limit exactly when it has none without one.
+- The violations that are listed and the count, which is never 0, add up to those that it has with no limit.
+- Each one that's listed is one of those, unchanged, and they're in the order of their lines.
+- With or without a bad line below, no limit hides that a timeout fired twice, that one never fired although its deadline was reached, or that a name fired more often than it was armed.
+
 A printed finding begins with its file's name, and has no ASCII control character, so it's always one line. No index or sum in the package's own code can go out of range, and the compiler checks that the package can only read files.
 
 ## What's only tested
@@ -142,6 +150,6 @@ A printed finding begins with its file's name, and has no ASCII control characte
 - That a locked subfolder is reported under its own path and doesn't fail the listing as a whole, and what happens to links, pipes and failing disks. Stet's `grants` keeps reads inside the folder, by a check at run time.
 - That a deadline which passes during a read or a listing fails the call, and isn't blamed on a trace or a subfolder.
 - The rest of a printed finding: its wording, its numbers and the timeout's name.
-- That a trace of a million lines, a million armings or updates of one name, a folder with 100,000 findings, and a file that's too large for memory are handled. Speed and memory were only measured by hand.
+- That a trace of a million lines, a million armings or updates of one name, a million violations under a limit, a folder with 100,000 findings, and a file that's too large for memory are handled. Speed and memory were only measured by hand.
 
-The replay is also compared with an independent model, on generated traces with and without a bad line.
+The replay is also compared with an independent model, on generated traces with and without a bad line, and with every limit.
