@@ -115,11 +115,17 @@ NOTES.md says how ties are settled.
 A rejected trace first gets the violations that the lines above its first bad line give as a trace of their own. Nothing on or below that line counts. The rest of the last good event's tick may have been lost, so two faults are left out: a `:never_fired` that was due on that very tick, and a `:fired_early` on that very tick. A `:still_waiting` never is.
 
 ## What's proved
-The proofs run from each folder's entries and each file's bytes to the report that you get. They take Stet's own library as given, including how it splits text into lines and words.
+The proofs run from each folder's entries and each file's bytes to the report that you get. They take Stet's own library as given, including how it lists a folder and splits text into lines and words. They're about what a trace records: each firing counts as that of the latest arming of its name, so a stale one can pass for a good one (above).
 
-**The listing** (listing.stet). Every subfolder that's seen is listed in its turn, whatever its name or depth, or else is reported or has gone. An entry that can't be looked up is reported too. Every other entry is a trace, except an empty hidden file. With a handle from `grants.readable_files`, Stet's own walk finds the files, and is never told to leave out a subfolder that isn't reported.
+**Finding the traces** (listing.stet). Every subfolder that's seen is searched, whatever its name or depth, unless it has gone or is reported as unreadable. An entry that can't be looked up is reported too. Every other entry is a trace, except an empty hidden file.
 
-**The report** (ringreplay.stet). Every trace that's listed is read once, whole, with your `max_trace_bytes` as the limit. The report has exactly each file's violations, as far as your `max_violations` lists them (below), and any rejection, or that it has no events, or the reason that it couldn't be read, under that file's name, and one finding for each subfolder that couldn't be listed. They're sorted by path, however many there are. The call fails only if there's no trace and nothing to report, the listing as a whole fails, or a read is interrupted. A report with no findings means that no subfolder's listing failed, unless it had gone, and that every trace which was listed was read, had an event and was replayed to its end.
+With a handle from `grants.readable_files`, that's only proved of the files that Stet's own search returns. **It isn't proved that every file you named is found.** One that's missing, or is named through a link to a folder or as `./run`, is passed over with no finding (see REVIEWS.md).
+
+**The report** (ringreplay.stet).
+- Every trace that's found is read once, whole, with your `max_trace_bytes` as the limit.
+- The report has exactly each trace's problems, under its name: its violations and any rejection, or that it has no events, or why it couldn't be read. It also has one finding for each subfolder that couldn't be listed. They're sorted by path.
+- The call fails only if there's no trace and nothing to report, the search as a whole fails, or a read is interrupted.
+- If there are no findings, every trace that was found was read, had an event and was replayed to its end, and no subfolder that's still there failed to be listed.
 
 **A line** (event.stet, against the definitions in syntax.stet). One that isn't UTF-8 is malformed. Otherwise it's skipped exactly when it's blank or a comment. Any other line is read as the event that it spells, with its numbers and its timeout's name in full, and is malformed exactly when it spells none.
 
@@ -127,23 +133,30 @@ The proofs run from each folder's entries and each file's bytes to the report th
 
 **The replay** (replay.stet, against the definitions in rules.stet). It finds exactly the faults in the table above, each once, in the order of their lines, and with the right line, tick, name and due tick. Above a bad line, it leaves out just the two that are named there.
 
-**Laws of the replay** (proved.stet). These are stated without rules.stet, so that a mistake which it shared with the replay couldn't break them unnoticed. Each arming counts as a timeout, and has exactly one deadline, however it's updated. All but the last three are about a trace that isn't rejected.
+**Laws of the replay** (proved.stet). These are stated without rules.stet, as a check on it. Each arming counts as a timeout, and has exactly one deadline, however it's updated. If you give `max_violations`, what they call reported may only be counted (below).
+
+In a trace that isn't rejected:
 - If there's no violation, every arming fired exactly once, on its due tick, or was canceled in time and never fired, or is the last of its name and isn't yet due when the trace ends.
 - A timeout is always reported if it fires twice, early, late, with no arming above or after a cancel in time, or if it never fires although its deadline was reached with no cancel in time.
 - An update that comes too late never excuses a late or missing firing.
 - A timeout is never reported if it fires just once, on its due tick, with no cancel in time above that, or if it hasn't fired, still has its name and isn't yet due when the trace ends.
 - One that's canceled in time is never reported for failing to fire.
-- With or without a bad line below, a name is always reported if it fires more often than it's armed, however often it's updated. So is a timeout whose name is armed again before it has fired or been canceled in time.
-- Above a bad line, a timeout is always reported if it fires twice, or if it was due before the last good tick, never fired and wasn't canceled in time.
-- One that's reported above a bad line would be reported in the whole trace too, whatever the lost events were.
 
-**The limit on violations** (excerpt.stet, ringreplay.stet and proved.stet). The laws above are about the violations before any limit. With one, a trace lists exactly its first `max_violations` and the three kinds that are always listed, and then any count, and then any rejection.
+In that kind of trace, and also in the lines above a bad one:
+- A name is always reported if it fires more often than it's armed, however often it's updated.
+- A timeout is always reported if its name is armed again before it has fired or been canceled in time.
+
+In the lines above a bad one:
+- A timeout is always reported if it fires twice, or if it was due before the last good tick, never fired and wasn't canceled in time.
+- One that's reported would still be, however the run went on from the last good tick. An event that's recorded out of order isn't covered: in `6 tick` / `5 fire a`, the firing is the bad line, so `a` may be said never to have fired.
+
+**The limit on violations** (excerpt.stet, ringreplay.stet and proved.stet). A trace lists exactly its first `max_violations` violations and the three kinds that are always listed, and then any count, and then any rejection.
 - A trace has no findings with a limit exactly when it has none without one.
 - The violations that are listed and the count, which is never 0, add up to those that it has with no limit.
 - Each one that's listed is one of those, unchanged, and they're in the order of their lines.
-- With or without a bad line below, no limit hides that a timeout fired twice, that one never fired although its deadline was reached, or that a name fired more often than it was armed.
+- Whatever the limit, you're still told of a timeout that fired twice, one that never fired although its deadline was reached, and a name that fired more often than it was armed, if you would be with no limit.
 
-A printed finding begins with its file's name, and has no ASCII control character, so it's always one line. No index or sum in the package's own code can go out of range, and the compiler checks that the package can only read files.
+**The rest.** A printed finding begins with its file's name, and has no ASCII control character, so it's always one line. No index or sum in the package's own code can go out of range, and the compiler checks that the package can only read files.
 
 ## What's only tested
 - That a trace which is renamed during the listing is still found, that the two kinds of handle are told apart, and that a path is put together rightly from its names.
