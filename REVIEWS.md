@@ -44,3 +44,42 @@ Each of these follows README.md or NOTES.md, and was seen, but could hurt a user
 4. **Zero bytes count as part of a name or a comment.** If a crash zeroes a stretch from inside one submission's name to inside a later line's last word, it all reads as one submission. A trace whose second firing was in that stretch gave no findings.
 5. **A stale firing can stand in for a lost one.** `0 timeout a completions=0 ticks=5` / `2 cancel a` / `2 timeout a completions=0 ticks=3` / `5 fire a` is clean, even if it was the canceled timeout that fired.
 6. **A file within the size limit can need 17 times its size in memory,** and running out ends the caller's program. 128 MiB of `0 fire a` lines took 2.2 GB with a limit of 10, and so did 128 MiB of blank lines. At that rate, the default limit of 1 GiB allows 17 GB. A typical trace of 1 GiB took 3.5 GB.
+
+## 2027-01-07, of 27a3b4c
+A second look, where the review above didn't go. One more bug was found, and it happens with either kind of handle. The two above are still open.
+
+### What was tried
+- The package added to a new program by the steps in README.md, which was then built, run and released.
+- Real denied permissions, on files, subfolders and the top folder, with both kinds of handle. Each gave the documented answer. Bug 2 above took 88 s with 1,000 locked subfolders among 10,000, against 0.2 s with `grants.readable`.
+- 1,500 real deadlines and cancels at random moments, and up to 2,000 checks at once on one handle. Each call gave the whole report or failed.
+- Ten system errors, injected at each file call in turn. A bad trace was only passed over when the disk kept saying that it didn't exist, which looks like its removal.
+- File names that aren't UTF-8 or differ only in such a byte, hard links, 2,000 nested folders, 160,000 files, 80,000 subfolders, a 200 MB name, and 61 large traces in a row.
+- A trace that's still being written, one that's rotated, and a subfolder or the top folder that's swapped during the check.
+
+### Bugs
+**1. A bad trace that's rotated during the check is never read, and the report is clean.**
+
+Input: the folder has a good trace `big` that takes a while to replay, here 2 million timeouts (134 MB), and `run`, which holds:
+
+    0 timeout a completions=0 ticks=5
+    5 fire a
+    6 fire a
+
+Start `tmp/demo FOLDER`. After 0.2 s, while it's busy with `big`, do in that folder what the next test run might do:
+
+    mv run run.1; echo "0 tick" > run
+
+Right answer: the double firing, another finding for `run` or `run.1`, or a failed call. The bad trace was in the folder, unchanged, for the whole check. Rules 6 and 10 in NOTES.md say that no trace is passed over in silence, and that a clean report means every trace was read. NOTES.md lets a file be missed if it's added later or renamed during both listings, and this one is neither. The `mv` alone does give `run: no such file or folder`.
+
+What it did: `0 findings in 2 traces` and exit code 0, five times out of five. A check just before or after reports the double firing. The report was also clean in these cases:
+- The bad trace is `current/t`. That subfolder is renamed to `previous`, and a new `current/t` is good.
+- The folder that's checked is a link, `latest`, which is moved from `run-7` to `run-8`. `run-7/run` and `run-8/big` are bad, and the other two files are good. So neither folder is clean, and no file in them changes.
+
+### For the owner to decide
+Each of these follows README.md or NOTES.md, and was seen, but could hurt a user.
+
+1. **A completion that's recorded twice can hide an early firing.** `0 timeout a completions=2 ticks=9` / `1 submit r` / `2 complete r` / `2 complete r` / `2 fire a` is clean, though only one request completed.
+2. **Order within a tick counts for some events and not for others.** `0 timeout a completions=3 ticks=9` / `4 fire a` and then three completions on tick 4 is clean, so with a coarse clock a ring that ignores N can pass. But a periodic timer that records its new arming just above its firing is blamed three times: `0 timeout a completions=0 ticks=5` / `5 timeout a completions=0 ticks=5` / `5 fire a` / `10 fire a` is said to be still waiting, to fire early and to fire twice.
+3. **A limit can slow the check,** though the ticket says that it shouldn't. 8 million names that fire with no arming took 2.9 s with a limit of 10, and 1.9 s with none.
+4. **No setting bounds the memory for a whole folder.** Twenty traces, each of a million names that fire with no arming (about 20 MB), took 2.4 GB with a limit of 10. One took 0.2 GB. Running out ends the caller's program.
+5. **Some ordinary folders can never pass.** A link such as `latest` to a subfolder gives `latest: it's a folder`, though all of its traces were checked. A `.gitignore` that holds `*.tmp` is a rejected trace.
