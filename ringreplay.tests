@@ -266,6 +266,22 @@ test "with a handle on a few files, only those are read, and one that's too larg
     == Report { trace_count: 2, findings: [unreadable("a", :too_large), late_in("b")] }
 }
 
+// The message with which the call fails, or none if it gives a report.
+fn failure_of(folder: grants.Readable) -> Text? {
+  _ = check_folder(folder) catch e { return "{e}" }
+  none
+}
+
+const refusal = "a handle on a whole folder is needed, and this one allows only certain names"
+
+test "a handle that allows only certain names is refused" {
+  put("good", "0 tick")
+  put("run-7/t", fired_twice)
+  file_details.make_symlink("run-7", "latest")
+  others: List<Text> = each(["latest/t"], ["./run-7/t"], ["missing"], [])
+  expect failure_of(grants.readable_files(".", others + ["good"], 999)) == refusal
+}
+
 test "a file that's over the limit is a finding, and one that's just at it is replayed" {
   put("a", "{late}\n")
   put("b", late)
