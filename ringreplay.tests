@@ -282,6 +282,20 @@ test "a handle that allows only certain names is refused" {
   expect failure_of(grants.readable_files(".", others + ["good"], 999)) == refusal
 }
 
+test "whatever names a handle allows, it's refused before the disk is asked anything" (
+  names: List<Text>,
+) {
+  put("traces/good", "0 tick")
+  handle = match each(0..3) {
+    0 => grants.readable_files("traces", names + ["good"], 999)
+    1 => grants.readable_files("typo", names, 999)
+    else => grants.writable("traces").restrict_to(names).readable
+  }
+
+  expect failure_of(handle) == refusal
+  expect Fs.list_with_stat never called and Fs.stat_path never called and Fs.read never called
+}
+
 test "a file that's over the limit is a finding, and one that's just at it is replayed" {
   put("a", "{late}\n")
   put("b", late)
