@@ -47,10 +47,9 @@ Rules 1 to 4 and 11 to 13 are about a trace that can be read and isn't rejected.
 - A line ends with LF or CR LF. A comment with a CR in the middle is malformed, since it could hide events.
 - A line that a crash cut short is taken as it stands if it's still well formed, as `6 fire a` is when it was to be `6 fire ab`.
 - A hidden link or pipe is a trace, and so is an empty file that's only in a hidden folder. Whether a hidden file is empty is judged when it's listed.
-- With a handle from `grants.readable_files`, a name that has no file isn't reported.
 - The folder is listed twice before any trace is read, and a file in either listing is a trace. So one that's renamed meanwhile is replayed, or is reported as missing under its old name, or both. One that's added later, or renamed during both listings, may be missed.
 - A subfolder that fails in either listing is a finding, and any traces that the other listing saw in it are checked too. One that has gone by the time it's listed isn't a finding.
-- An entry that can't even be looked up, such as a dead mount, may be a subfolder, so it's reported as unreadable and isn't counted, unless the other listing saw a trace there. But with a handle from `grants.readable_files`, it's the folder above it that can't be listed, which fails the call if that's the top one.
+- An entry that can't even be looked up, such as a dead mount, may be a subfolder, so it's reported as unreadable and isn't counted, unless the other listing saw a trace there.
 - A link to a file is followed if it stays inside the folder all the way. Any other link, and a pipe or a device, is reported as unreadable.
 - If the caller's task is canceled or runs out of time before the last trace has been read, the call fails, and doesn't return part of a report.
 - In a printed finding, a control character in a name is replaced by U+FFFD.

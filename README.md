@@ -15,6 +15,8 @@ fn main() -> u8 {
 }
 ```
 
+**The handle has to be on a whole folder.** One that allows only certain names, as from `grants.readable_files` or `restrict_to`, could leave a trace out without a word. So the call fails at once with `NotWholeFolder`, whose message says that a handle on a whole folder is needed.
+
 Every file in the folder and below it is replayed as a trace of its own. The one exception is a regular file of zero bytes whose own name begins with a dot, such as `.gitkeep`, which gives no finding and isn't in `trace_count`. All is well exactly when `findings` is empty. The call fails if there's no trace and nothing to report, if the top folder can't be listed, or if a cancel or your deadline interrupts the reading. Each finding has a `file` and a `problem`:
 
 | Problem | Meaning |
@@ -119,12 +121,10 @@ The proofs run from each folder's entries and each file's bytes to the report th
 
 **Finding the traces** (listing.stet). Every subfolder that's seen is searched, whatever its name or depth, unless it has gone or is reported as unreadable. An entry that can't be looked up is reported too. Every other entry is a trace, except an empty hidden file.
 
-With a handle from `grants.readable_files`, that's only proved of the files that Stet's own search returns. **It isn't proved that every file you named is found.** One that's missing, or is named through a link to a folder or as `./run`, is passed over with no finding (see REVIEWS.md).
-
 **The report** (ringreplay.stet).
 - Every trace that's found is read once, whole, with your `max_trace_bytes` as the limit.
 - The report has exactly each trace's problems, under its name: its violations and any rejection, or that it has no events, or why it couldn't be read. It also has one finding for each subfolder that couldn't be listed. They're sorted by path.
-- The call fails only if there's no trace and nothing to report, the search as a whole fails, or a read is interrupted.
+- The call fails only if the handle is refused, there's no trace and nothing to report, the search as a whole fails, or a read is interrupted.
 - If there are no findings, every trace that was found was read, had an event and was replayed to its end, and no subfolder that's still there failed to be listed.
 
 **A line** (event.stet, against the definitions in syntax.stet). One that isn't UTF-8 is malformed. Otherwise it's skipped exactly when it's blank or a comment. Any other line is read as the event that it spells, with its numbers and its timeout's name in full, and is malformed exactly when it spells none.
@@ -159,7 +159,7 @@ In the lines above a bad one:
 **The rest.** A printed finding begins with its file's name, and has no ASCII control character, so it's always one line. No index or sum in the package's own code can go out of range, and the compiler checks that the package can only read files.
 
 ## What's only tested
-- That a trace which is renamed during the listing is still found, that the two kinds of handle are told apart, and that a path is put together rightly from its names.
+- That a trace which is renamed during the listing is still found, that a handle on certain names is told from one on a whole folder, and that a path is put together rightly from its names.
 - That a locked subfolder is reported under its own path and doesn't fail the listing as a whole, and what happens to links, pipes and failing disks. Stet's `grants` keeps reads inside the folder, by a check at run time.
 - That a deadline which passes during a read or a listing fails the call, and isn't blamed on a trace or a subfolder.
 - The rest of a printed finding: its wording, its numbers and the timeout's name.

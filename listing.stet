@@ -74,18 +74,8 @@ fn Listing.settle_lookups(edit self) {
   @unlisted.retain((path, _) => not files.has(path))
 }
 
-fn walk_files(folder: grants.Readable) -> Listing fails io.Error {
-  claim fails == (walk_each_folder failed _ or walk_named_files failed _)
-  claim if succeeds {
-    last walk_each_folder returned seen and identical(result, seen)
-      or last walk_named_files returned named and identical(result, named)
-  }
-
-  if allows_any_name(folder, ".") { walk_each_folder(folder) } else { walk_named_files(folder) }
-}
-
 // `Readable.walk` would stop at the first subfolder that can't be listed.
-fn walk_each_folder(folder: grants.Readable) -> Listing fails io.Error {
+fn walk_files(folder: grants.Readable) -> Listing fails io.Error {
   claim fails == (list_folder(path: ".") failed _ or fail_if_interrupted failed _)
   claim if succeeds { result.has_what_was_listed() }
 
@@ -114,47 +104,6 @@ fn walk_each_folder(folder: grants.Readable) -> Listing fails io.Error {
   listing
 }
 
-// A handle from `grants.readable_files` won't list the folders on the way to its files, so only
-// `Readable.walk` can find those. It starts again without each subfolder at which it stops.
-fn walk_named_files(folder: grants.Readable) -> Listing fails io.Error {
-  claim if succeeds {
-    last walk_without returned entries and result.traces == traces_among(entries)
-  }
-
-  claim if succeeds { has_just_the_failures(result.unlisted) } else { walk_without failed _ }
-  claim before walk_without(_, skipped) { has_just_the_failures(skipped) }
-
-  var unlisted = Map<Text, io.Error>()
-  loop {
-    invariant has_just_the_failures(unlisted)
-
-    entries = walk_without(folder, unlisted) catch e {
-      if e.path == "." or unlisted.has(e.path) { fail e }
-      fail_if_interrupted(folder, e)
-      unlisted[e.path] = e
-      continue
-    }
-
-    return Listing { traces: entries.filter(is_trace).map(entry => entry.name), unlisted }
-  }
-}
-
-fn walk_without(folder: grants.Readable, skipped: Map<Text, io.Error>) -> List<io.Entry>
-    fails io.Error {
-  claim grants.Readable.walk.calls.size == 1
-  claim fails == grants.Readable.walk failed _
-  claim if succeeds {
-    last grants.Readable.walk returned entries and result == entries
-  }
-
-  folder.walk(path => {
-    // No other subfolder is passed over, whatever its name.
-    claim result or skipped.has(path)
-
-    not skipped.has(path)
-  })
-}
-
 fn list_folder(folder: grants.Readable, path: Str) -> Contents fails io.Error {
   claim grants.Readable.list.calls.size == 1
   claim before grants.Readable.list(_, name) { name == path }
@@ -174,7 +123,7 @@ fn list_folder(folder: grants.Readable, path: Str) -> Contents fails io.Error {
 
   entries = folder.list(path) catch e {
     // One entry that can't be looked up, such as a dead mount, fails its whole folder's listing.
-    if e.reason is :canceled | :busy or not allows_any_name(folder, path) { fail e }
+    if e.reason is :canceled | :busy or not can_enter(folder, path) { fail e }
     return look_up_each(folder, path) else fail e
   }
 
@@ -215,9 +164,7 @@ fn look_up_each(folder: grants.Readable, path: Str) -> Contents? fails io.Error 
 
 // An empty hidden file, such as .gitkeep, is only there to keep its folder.
 fn is_trace(entry: io.Entry) -> Bool {
-  (above, below) = entry.name.cut_last('/')
-  is_placeholder =
-    entry.stat.kind == :file and entry.stat.size == 0 and (below else above).starts_with(".")
+  is_placeholder = entry.stat.kind == :file and entry.stat.size == 0 and entry.name.starts_with(".")
   entry.stat.kind != :folder and not is_placeholder
 }
 
@@ -225,8 +172,16 @@ fn join(path: Str, name: Str) -> Text {
   if path == "." { name } else { "{path}/{name}" }
 }
 
-// It's false if the folder can't be entered, or the handle is restricted to certain names.
-fn allows_any_name(folder: grants.Readable, path: Str) -> Bool {
+// A handle that allows only certain names denies any other, even one that no file can have. One on
+// a whole folder calls that name invalid. Neither asks the disk, so a locked folder can't mislead.
+pub fn is_whole_folder(folder: grants.Readable) -> Bool {
+  // No listing, argument or list of paths has this, so no handle allows it by accident.
+  impossible_name = "\0".repeat(5_000)
+  _ = folder.stat(impossible_name) catch e { return e.reason is not :denied }
+  true
+}
+
+fn can_enter(folder: grants.Readable, path: Str) -> Bool {
   _ = folder.stat(join(path, "a name that ringreplay made up")) catch _ { return false }
   true
 }
@@ -277,12 +232,6 @@ spec fn has_tried_each_subfolder(still_waiting: [Text]) -> Bool {
   }
 }
 
-spec fn has_just_the_failures(unlisted: Map<Text, io.Error>) -> Bool {
-  (every walk_without failed e { unlisted.get(e.path) == e }) and every path, error in unlisted {
-    any walk_without failed e { e == error and e.path == path }
-  }
-}
-
 spec fn Contents.accounts_for(self, path: Str, names: [Text]) -> Bool {
   every name in names {
     below = join(path, name)
@@ -304,9 +253,6 @@ spec fn traces_among(entries: [io.Entry]) -> [Text] {
 
 // It's neither a folder, nor a regular file of zero bytes whose own name begins with a dot.
 spec fn should_be_replayed(entry: io.Entry) -> Bool {
-  start = (entry.name.find_last('/') else -1) + 1
   entry.stat.kind is not :folder
-    and not (entry.stat.kind is :file
-      and entry.stat.size == 0
-      and entry.name.bytes.get(start) == '.')
+    and not (entry.stat.kind is :file and entry.stat.size == 0 and entry.name.bytes.get(0) == '.')
 }

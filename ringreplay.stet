@@ -43,6 +43,16 @@ NoTraces is Shown {
   fn text(self) -> LogLine { "the folder has no traces" }
 }
 
+// The handle allows only certain names, as one from `grants.readable_files` does. Its listings
+// silently leave out some of those, so a clean report couldn't be trusted.
+pub data NotWholeFolder {}
+
+NotWholeFolder is Shown {
+  fn text(self) -> LogLine {
+    "a handle on a whole folder is needed, and this one allows only certain names"
+  }
+}
+
 // One line in the form that compilers use, as in "a.trace:7: timeout flush never fired, …".
 Finding is Shown {
   fn text(self) -> Text {
@@ -73,7 +83,8 @@ pub const default_max_trace_bytes: Size = 1 << 30
 // Replays every file in the folder and below it, except an empty hidden one such as .gitkeep. One
 // that's larger than `max_trace_bytes` is reported as unreadable, since running out of memory would
 // end the caller's program. So is a subfolder that can't be listed. Fails with an io.Error if the
-// top folder can't be listed, or the task is canceled or out of time.
+// top folder can't be listed, or the task is canceled or out of time. A handle that allows only
+// certain names is refused.
 //
 // With `max_violations`, each trace lists that many and counts the rest. But even past that, it
 // lists a timeout that fired twice, one that never fired although its deadline passed, and a name
@@ -82,19 +93,21 @@ pub fn check_folder(
   folder: grants.Readable,
   max_trace_bytes: Size = default_max_trace_bytes,
   max_violations: Size? = none,
-) -> Report fails NoTraces | io.Error uses files.read {
+) -> Report fails NoTraces | NotWholeFolder | io.Error uses files.read {
   // However a file is reached, it's read under the caller's limit, and under no lower one.
   claim before grants.Readable.read(_, _, max_bytes) { max_bytes == max_trace_bytes }
   claim never uses files except [
-    grants.Readable.walk,
     grants.Readable.list,
     grants.Readable.list_names,
     grants.Readable.stat,
     grants.Readable.read,
   ]
 
+  // Nothing is listed unless the handle is on a whole folder.
+  claim (fails NotWholeFolder) != listing.is_whole_folder returned true
+  claim list_files.calls.size == if fails NotWholeFolder(_) { 0 } else { 1 }
+
   // Every file that's listed is checked once, in order, and all of its problems are reported.
-  claim list_files.calls.size == 1
   claim before check_file(_, file, _, limit) {
     last list_files returned listed
       and listed.traces.get(check_file.calls.size) == file
@@ -130,6 +143,7 @@ pub fn check_folder(
       }
   }
 
+  if not listing.is_whole_folder(folder) { fail NotWholeFolder {} }
   Listing { traces, unlisted } = list_files(folder)
   if traces.is_empty() and unlisted.is_empty() { fail NoTraces {} }
 

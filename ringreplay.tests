@@ -60,12 +60,11 @@ test "a bad trace in a subfolder isn't hidden by a good one above" {
 }
 
 // Generated texts lean toward the strings in the code, so this tries any name that it singles out.
-test "no subfolder is passed over by either kind of handle" (name: Text, names_its_files: Bool) {
+test "no subfolder is passed over for its name" (name: Text) {
   if name is "" | "." | ".." or name.has('/') or name.has('\0') or name.size > 255 { return }
   files: List<Text> = ["{name}/a", "{name}/b/{name}/c"]
   for file in files { put(file, late) }
-  expect check_folder(handle_on(files, names_its_files)).findings
-    == files.map(file => late_in(file))
+  expect check().findings == files.map(file => late_in(file))
 }
 
 test "findings are sorted by their files' whole paths" {
@@ -225,27 +224,17 @@ test "whichever subfolders are locked, each is one finding, and all the rest is 
   // Inner ones come first, since they can't be reached afterward.
   folders: List<Text> = ["m/deep/er", "m/deep", "m", "m.d", "z"]
   locked = folders.filter(_ => each(false, true))
-  (how, names_its_files) = each(
-    (Lock.shut, false),
-    (Lock.names_only, false),
-    (Lock.no_lookup, false),
-    (Lock.shut, true),
-    (Lock.names_only, true),
-  )
+  how = each(Lock.all)
   for folder in locked { lock(folder, how) }
 
   traces = files.filter(file => not is_below_any(file, locked))
   outermost = locked.filter(folder => not is_below_any(folder, locked))
   findings =
     traces.map(file => late_in(file)) + outermost.map(folder => unreadable(folder, :denied))
-  expect check_folder(handle_on(files, names_its_files)) == Report {
+  expect check() == Report {
     trace_count: traces.size,
     findings: findings.sorted_by(finding => finding.file[..]),
   }
-}
-
-fn handle_on(files: List<Text>, names_its_files: Bool) -> grants.Readable {
-  if names_its_files { grants.readable_files(".", files, 999) } else { grants.readable(".") }
 }
 
 fn is_below_any(path: Str, folders: [Text]) -> Bool {
@@ -258,11 +247,10 @@ test "a top folder that can't be listed fails the call" {
   expect check_folder(grants.readable("traces")) fails io.Error { reason: :denied, .. }
 }
 
-test "with a handle on a few files, only those are read, and one that's too large is a finding" {
+test "a file that's too large for the handle's own limit is a finding" {
   put("a", good)
   put("b", late)
-  put("c", late)
-  expect check_folder(grants.readable_files(".", ["a", "b"], late.size))
+  expect check_folder(grants.fake_folder().with_max_file_size(late.size).readable)
     == Report { trace_count: 2, findings: [unreadable("a", :too_large), late_in("b")] }
 }
 
@@ -278,8 +266,23 @@ test "a handle that allows only certain names is refused" {
   put("good", "0 tick")
   put("run-7/t", fired_twice)
   file_details.make_symlink("run-7", "latest")
-  others: List<Text> = each(["latest/t"], ["./run-7/t"], ["missing"], [])
+  others: List<Text> = each(
+    ["latest/t"],
+    ["./run-7/t"],
+    ["missing"],
+    [],
+    ["a name that ringreplay made up", "a name that ringreplay made up\0", "\0", "", ".."],
+  )
+
   expect failure_of(grants.readable_files(".", others + ["good"], 999)) == refusal
+}
+
+test "a handle on 10,000 files is refused at once, though 1,000 are in locked subfolders" {
+  files: List<Text> = List.filled_by(10_000, run => "{run}/t")
+  for file in files { put(file, "0 tick") }
+  for run in 0..10_000 by 10 { Fs.denied.push("{run}") }
+  expect check_folder(grants.readable_files(".", files, 999)) fails NotWholeFolder {}
+  expect Fs.list_with_stat never called
 }
 
 test "whatever names a handle allows, it's refused before the disk is asked anything" (
@@ -353,7 +356,7 @@ test "whatever the disk does, a trace is judged rightly, or it or a folder above
 
 test "a trace whose lookup fails in just one listing isn't also called a subfolder" {
   put("a", late)
-  faults = "error(Fs.list_with_stat, 1, failed(other)), error(Fs.stat_path, 3, failed(other))"
+  faults = "error(Fs.list_with_stat, 1, failed(other)), error(Fs.stat_path, 2, failed(other))"
   expect simulate(replay: faults, () => check())
     == Report { trace_count: 1, findings: [late_in("a")] }
 }
@@ -367,7 +370,7 @@ test "a file that no listing can look up is reported once, with that reason, and
 
 test "a file whose one lookup fails gets that reason, if the other listing misses its folder" {
   put("runs/a", late)
-  faults = "error(Fs.list_with_stat, 2, failed(other)), error(Fs.stat_path, 3, failed(other)), lost_request(Fs.list_with_stat, 4)"
+  faults = "error(Fs.list_with_stat, 2, failed(other)), error(Fs.stat_path, 2, failed(other)), lost_request(Fs.list_with_stat, 4)"
   expect simulate(replay: faults, () => check()).findings
     == [unreadable("runs", :busy), unreadable("runs/a", :other)]
 }
@@ -451,9 +454,8 @@ test "a read that stalls while the caller has time left is a finding, and doesn'
 // Calls 1 and 3 list the top folder, and 2 and 4 the subfolder.
 test "a deadline that passes while a subfolder is listed fails the call, even at the very end" {
   put("nightly/a", late)
-  handle = handle_on(["nightly/a"], each(false, true))
   expect simulate(replay: "lost_request(Fs.list_with_stat, 4)", () => {
-    tasks.limit_waits(1s, () => check_folder(handle))
+    tasks.limit_waits(1s, () => check())
   }) fails io.Error { reason: :canceled, .. }
 }
 
