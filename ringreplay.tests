@@ -328,6 +328,12 @@ test "a folder that's empty or missing isn't a pass" {
   expect check_folder(grants.readable("typo")) fails io.Error { reason: :missing, .. }
 }
 
+test "a mistyped folder, or a file in its place, is called the folder of traces" {
+  put("run", good)
+  expect failure_of(grants.readable("typo")) == `"the folder of traces": no such file or folder`
+  expect failure_of(grants.readable("run")) == `"the folder of traces": it isn't a folder`
+}
+
 test "whatever the disk does, a bad trace never passes" {
   put("a", late)
   put("b", late)
