@@ -334,6 +334,26 @@ test "a mistyped folder, or a file in its place, is called the folder of traces"
   expect failure_of(grants.readable("run")) == `"the folder of traces": it isn't a folder`
 }
 
+test "whatever stops the top folder's listing, the call fails with that reason" (
+  reason: system.FsError,
+) {
+  put("bad/a", late)
+  with Fs = DamagedDisk { reason } {
+    expect check_folder(grants.readable("bad")) fails io.Error {
+      path: "the folder of traces",
+      reason: found,
+      ..,
+    } and found == reason
+  }
+}
+
+test "whatever the disk does, a failure names a trace, a subfolder or the folder of traces" {
+  for file in ["a", "nightly/b"] { put(file, late) }
+  _ = simulate(() => tasks.limit_waits(each(1s, forever), () => check())) catch io.Error(e) {
+    expect e.path is "a" | "nightly" | "nightly/b" | "the folder of traces"
+  }
+}
+
 test "whatever the disk does, a bad trace never passes" {
   put("a", late)
   put("b", late)
