@@ -17,7 +17,9 @@ fn main() -> u8 {
 
 **The handle has to be on a whole folder.** One that allows only certain names, as from `grants.readable_files` or `restrict_to`, could leave a trace out without a word. So the call fails at once with `NotWholeFolder`, whose message says that a handle on a whole folder is needed.
 
-Every file in the folder and below it is replayed as a trace of its own. The one exception is a regular file of zero bytes whose own name begins with a dot, such as `.gitkeep`, which gives no finding and isn't in `trace_count`. All is well exactly when `findings` is empty. The call fails if there's no trace and nothing to report, if the top folder can't be listed, or if a cancel or your deadline interrupts the reading. Each finding has a `file` and a `problem`:
+Every file in the folder and below it is replayed as a trace of its own. The one exception is a regular file of zero bytes whose own name begins with a dot, such as `.gitkeep`, which gives no finding and isn't in `trace_count`. All is well exactly when `findings` is empty. The call fails if there's no trace and nothing to report, if the top folder can't be listed, or if a cancel or your deadline interrupts the reading. If the top folder can't be listed, the failure is an `io.Error` whose `reason` says why, and it prints as `"the folder of traces": no such file or folder`.
+
+Each finding has a `file` and a `problem`:
 
 | Problem | Meaning |
 |-|-|

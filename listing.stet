@@ -90,7 +90,7 @@ fn walk_files(folder: grants.Readable) -> Listing fails io.Error {
     invariant has_tried_each_subfolder(waiting)
 
     contents = list_folder(folder, path) catch e {
-      if path == "." { fail e }
+      if path == "." { fail about_top_folder(e) }
       fail_if_interrupted(folder, e)
       if not (e.reason is :missing and is_gone(folder, path)) { listing.unlisted[path] = e }
       continue
@@ -201,7 +201,14 @@ pub fn fail_if_interrupted(folder: grants.Readable, error: io.Error) fails io.Er
 
   // If the caller's deadline passed during a call, that looks like a busy disk, but the next wait
   // fails. `tasks.is_canceled` would tell too, but every caller would have to grant `tasks`.
-  if error.reason is :busy { _ = folder.list_names(".") }
+  if error.reason is :busy {
+    _ = folder.list_names(".") catch e { fail about_top_folder(e) }
+  }
+}
+
+// A handle calls its own folder ".", which a reader would take for their working folder.
+fn about_top_folder(error: io.Error) -> io.Error {
+  io.Error { ..error, path: "the folder of traces" }
 }
 
 // The claims above are written in these terms.

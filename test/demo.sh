@@ -37,6 +37,9 @@ END
 
 expect demo/traces 2 -1 < /dev/null
 
+"$work/demo" "$work/typo" 2>&1 | grep -q '"the folder of traces": no such file or folder$'
+"$work/demo" "$work/demo" 2>&1 | grep -q "\"the folder of traces\": it isn't a folder\$"
+
 mkdir "$work/traces"
 expect "$work/traces" 2 < /dev/null
 
