@@ -571,6 +571,18 @@ test "a byte that isn't UTF-8 makes its line malformed, even in a comment" {
   expect messages() == [second_firing, malformed_at(4)]
 }
 
+test "a stretch that a crash zeroed is rejected, and gets no good timeout blamed" {
+  put("run", "{five_ticks}\n5 fire a\n5 submit re{"\0".repeat(27)}ad-1\n")
+  expect messages() == [malformed_at(3)]
+  put("run", "{five_ticks}\n5 fire a\0\0\0")
+  expect messages() == [malformed_at(2)]
+}
+
+test "a zero byte makes its line malformed, even in a comment" {
+  put("run", "{fired_twice}# end\0")
+  expect messages() == [second_firing, malformed_at(4)]
+}
+
 test "above a bad line, a lost timeout is reported only if it was due before the last good tick" {
   text = """
     0 timeout a completions=0 ticks=4
