@@ -223,6 +223,9 @@ fn check_contents(contents: [u8], max_violations: Size?) -> List<Problem> {
     parsed.bad_line is none and not parsed.trace.events.is_empty()
   }
 
+  // Nor is one in which a crash may have zeroed some events.
+  claim if contents.has(0) { not result.is_empty() }
+
   // Whether it's clean doesn't depend on the limit.
   claim if parsed.bad_line is none and not parsed.trace.events.is_empty() {
     result.is_empty() == replay.find_violations(parsed.trace).is_empty()

@@ -172,6 +172,17 @@ test "wherever a crash cuts the trace below a double firing, that's reported" {
   }
 }
 
+test "whichever stretch of a trace is zeroed, it's rejected at the line where that begins" {
+  text = "\u{feff}# é\r\n{five_ticks}\n\n1 submit r\n5 fire a\n"
+  for start in 0..text.size {
+    line = text.bytes[..start].count(byte => byte == '\n') + 1
+    for end in start + 1..=text.size {
+      put("run", concat([text.bytes[..start], "\0".repeat(end - start), text.bytes[end..]]))
+      expect messages() == [malformed_at(line)]
+    }
+  }
+}
+
 test "a file that isn't text is a finding, and doesn't hide the others" {
   put("a", [0xff, 0xfe])
   put("b", late)
