@@ -27,6 +27,7 @@ Rules 1 to 4 and 11 to 13 are about a trace that can be read and isn't rejected.
 14. A report has no findings with a limit on violations exactly when it has none without one.
 15. For each trace, the violations listed and the count of those not listed add up to the violations that it has with no limit.
 16. A violation that's listed is just as it would be with no limit, and in the same order.
+17. A trace with a zero byte never passes.
 
 ## Other rules
 - A trace that isn't rejected holds the whole of its last tick, so a timeout that's due then and hasn't fired is reported.

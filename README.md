@@ -67,7 +67,7 @@ The count comes after the trace's listed violations and before any rejection, an
 A limit saves time when it leaves much out, and otherwise changes it by a few percent. The exception that was measured is a million different names that fire with no arming, which took about a third longer with a limit than without.
 
 ## Traces
-A trace has one event on each line, which begins with its tick. Blank lines, and lines that begin with `#`, are skipped. A line with a byte that isn't UTF-8 is malformed, even if it's a comment.
+A trace has one event on each line, which begins with its tick. Blank lines, and lines that begin with `#`, are skipped. A line with a zero byte, or one that isn't UTF-8, is malformed, even if it's a comment.
 
 | Line | Event |
 |-|-|
@@ -129,9 +129,9 @@ The proofs run from each folder's entries and each file's bytes to the report th
 - The call fails only if the handle is refused, there's no trace and nothing to report, the search as a whole fails, or a read is interrupted.
 - If there are no findings, every trace that was found was read, had an event and was replayed to its end, and no subfolder that's still there failed to be listed.
 
-**A line** (event.stet, against the definitions in syntax.stet). One that isn't UTF-8 is malformed. Otherwise it's skipped exactly when it's blank or a comment. Any other line is read as the event that it spells, with its numbers and its timeout's name in full, and is malformed exactly when it spells none.
+**A line** (event.stet, against the definitions in syntax.stet). One that has a zero byte or isn't UTF-8 is malformed. Otherwise it's skipped exactly when it's blank or a comment. Any other line is read as the event that it spells, with its numbers and its timeout's name in full, and is malformed exactly when it spells none.
 
-**A trace** (recording.stet). It's rejected exactly when a line is malformed or has a tick that goes backwards, and then at the first such line. The rejection has the right flaw: `from` is the tick of the event above, and `to` is the line's own. Every event above that line, or in the whole trace if there's none, is kept in the order of its line.
+**A trace** (recording.stet). It's rejected exactly when a line is malformed or has a tick that goes backwards, and then at the first such line. The rejection has the right flaw: `from` is the tick of the event above, and `to` is the line's own. Every event above that line, or in the whole trace if there's none, is kept in the order of its line. A trace with a zero byte anywhere is always rejected.
 
 **The replay** (replay.stet, against the definitions in rules.stet). It finds exactly the faults in the table above, each once, in the order of their lines, and with the right line, tick, name and due tick. Above a bad line, it leaves out just the two that are named there.
 

@@ -31,6 +31,10 @@ pub fn parse(contents: [u8]) -> Parsed {
   // Every event above that is kept, in the order of its line.
   claim result.trace.events == events_above(lines, end)
 
+  // A zero byte gets the trace rejected, wherever it is.
+  claim if contents.has(0) { result.bad_line is not none }
+
+  proof zero_is_on_a_line(contents.strip_prefix(byte_order_mark) else contents)
   var trace = Recording {}
   for index, content in (contents.strip_prefix(byte_order_mark) else contents).lines() {
     invariant trace.events == events_above(lines, index)
@@ -47,6 +51,7 @@ fn Recording.add_line(edit self, line: Size, content: [u8]) fails BadLine {
   proved require every earlier in @events { earlier.line < line }
 
   malformed = BadLine { line, flaw: :malformed }
+  if content.has(0) { fail malformed }  // A crash can zero a stretch that held other lines.
   text = content.utf8() else fail malformed
   if event.is_ignored(text) { return }
   @add(event.parse_event(line, text) else fail malformed)
@@ -82,7 +87,7 @@ pub spec fn is_valid(events: [Event]) -> Bool {
 }
 
 spec fn event_on(lines: [[u8]], index: Int) -> Event? {
-  if not 0 <= index < min(lines.size, 1 << 56) { return none }
+  if not 0 <= index < min(lines.size, 1 << 56) or lines[index].has(0) { return none }
   text = lines[index].utf8() else return none
   if event.is_ignored(text) { none } else { event.parse_event(index + 1, text) }
 }
@@ -113,8 +118,19 @@ spec fn describes(flaw: Flaw, on_line: Event?, events: [Event]) -> Bool {
 
 spec fn is_bad(lines: [[u8]], index: Int) -> Bool {
   if not 0 <= index < lines.size { return false }
+  if lines[index].has(0) { return true }
   text = lines[index].utf8() else return true
   if event.is_ignored(text) { return false }
   next = event_on(lines, index) else return true
   is_behind(next, events_above(lines, index))
+}
+
+proof fn zero_is_on_a_line(contents: [u8]) {
+  decreases contents.size
+  claim if contents.has(0) {
+    any line in contents.line_list() { line.has(0) }
+  }
+
+  end = contents.find_or_end('\n')
+  if end < contents.size { zero_is_on_a_line(contents[end + 1..]) }
 }
