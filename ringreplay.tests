@@ -463,6 +463,107 @@ test "whatever is moved within the folder, and whenever, each trace is replayed 
   }
 }
 
+// What someone else may do in the folder. A write is in place if the file is there.
+type Change = write(Text, Text) | move(Text, Text) | remove(Text) | link(Text, to: Text)
+
+fn Change.make(self) {
+  disk = grants.writable(".")
+  match self {
+    :write(file, text) => {
+      _ = tasks.sleep(1s)
+      Fs.write_file(file, text)
+    }
+    :move(from, to) => disk.rename(from, to)
+    :remove(file) => disk.remove(file)
+    :link(name, to) => file_details.make_symlink(path_of(to), path_of(name))
+  }
+}
+
+fn path_of(name: Str) -> Path { system.any_path(name) }
+
+// A disk on which someone else makes changes, just before one of the reads.
+type ChangingDisk { changes: List<Change>, reads_before: Int }
+
+ChangingDisk is Fs {
+  fn read(edit self, at: system.At, max_bytes: Int) -> Fs.read {
+    @reads_before -= 1
+    if @reads_before == -1 { make_all(@changes) }
+    Fs.read(at, max_bytes)
+  }
+
+  forward begin,
+    write,
+    list,
+    list_with_stat,
+    stat_path,
+    prefetch,
+    mkdir,
+    mkdir_above,
+    rename,
+    remove
+}
+
+fn make_all(changes: [Change]) {
+  for change in changes {
+    change.make() catch e { panic("the test's change failed: {e}") }
+  }
+}
+
+// The changes come after the listing, while the first trace is being read.
+fn check_while(changes: List<Change>, folder: Path = ".", limit: Size? = none) -> Report {
+  with Fs = ChangingDisk { changes, reads_before: 0 } {
+    check_folder(grants.readable(folder), max_violations: limit)
+  }
+}
+
+fn Report.printed(self) -> List<Text> { @findings.map(finding => "{finding}") }
+
+const run_changed = "run: trace changed during the check"
+
+test "a bad trace that's rotated or overwritten during the check doesn't pass" {
+  put("big", good)
+  put("run", fired_twice)
+  rotation: List<Change> = each([:move("run", "run.1")], [])
+  report = check_while(rotation + [Change.write("run", "0 tick")])
+  expect report.trace_count == 2 and report.printed() == [run_changed]
+}
+
+test "a trace that's only renamed during the check is missing" {
+  put("big", good)
+  put("run", fired_twice)
+  expect check_while([:move("run", "run.1")]).printed() == ["run: no such file or folder"]
+}
+
+test "a bad trace whose subfolder is rotated during the check doesn't pass" {
+  put("big", good)
+  put("current/t", fired_twice)
+  expect check_while([:move("current", "previous"), :write("current/t", "0 tick")]).printed()
+    == ["current/t: trace changed during the check"]
+}
+
+test "a bad trace doesn't pass if the folder is a link that's moved during the check" {
+  for file in ["run-7/big", "run-8/big", "run-8/run"] { put(file, "0 tick") }
+  put("run-7/run", fired_twice)
+  file_details.make_symlink("run-7", "latest")
+  expect check_while([:remove("latest"), :link("latest", to: "run-8")], "latest").printed()
+    == ["big: trace changed during the check", run_changed]
+}
+
+test "what was read of a trace that changed comes first, and the change uses none of the limit" {
+  put("big", good)
+  put("run", "0 tick")
+  (text, limit, found): (Text, Size?, List<Text>) = each(
+    (fired_twice, none, [second_firing]),
+    (fired_twice, 0, [second_firing]),
+    ("0 tick\n1 tick", none, []),
+    ("{late}oops", 0, ["run: 1 violation not listed", malformed_at(3)]),
+    ("", 0, ["run: trace has no events"]),
+  )
+
+  found_then_change: List<Text> = found + [run_changed]
+  expect check_while([:write("run", text)], limit: limit).printed() == found_then_change
+}
+
 test "a cancel fails the call, and isn't blamed on a trace" {
   put("a", late)
   folder = grants.readable(".")
