@@ -564,6 +564,76 @@ test "what was read of a trace that changed comes first, and the change uses non
   expect check_while([:write("run", text)], limit: limit).printed() == found_then_change
 }
 
+// Ways to change traces/runs/t. All but `grow` keep its size, and `rotate` keeps its time too.
+type Meddling = overwrite | grow | rotate | rotate_folder | remove
+
+// A disk on which someone may meddle before each listing, and before and after each read. It notes
+// what the trace held whenever a listing saw it, and what was read.
+type MeddledDisk {
+  plan: List<Meddling?>,
+  calls: Size = 0,
+  seen: List<List<u8>> = [],
+  was_read: List<List<u8>> = [],
+  was_touched_once_seen: Bool = false,
+}
+
+fn MeddledDisk.meddle(edit self) {
+  @calls += 1
+  meddling = (@plan.get(@calls - 1) else none) else return
+  if not Fs.files.has("traces/runs/t") { return }
+  if not @seen.is_empty() { @was_touched_once_seen = true }
+
+  (trace, spare, text) = ("traces/runs/t", "spare-{@calls}", "0 submit {@calls.zero_pad(3)}")
+  put("{spare}/t", text)
+  make_all(match meddling {
+    :overwrite => [:write(trace, text)]
+    :grow => [:write(trace, Fs.files[trace].utf8_lossy() + "\n0 tick")]
+    :rotate => [:move(trace, "{spare}/old"), :move("{spare}/t", trace)]
+    :rotate_folder => [:move("traces/runs", "old-{@calls}"), :move(spare, "traces/runs")]
+    :remove => [:remove(trace)]
+  })
+}
+
+MeddledDisk is Fs {
+  fn list_with_stat(edit self, at: system.At) -> Fs.list_with_stat {
+    @meddle()
+    listed = Fs.list_with_stat(at)
+    if listed is :ok([entry]) and entry.name == "t" { @seen.push(Fs.files["traces/runs/t"]) }
+    listed
+  }
+
+  fn read(edit self, at: system.At, max_bytes: Int) -> Fs.read {
+    @meddle()
+    answer = Fs.read(at, max_bytes)
+    if answer is :ok(contents) { @was_read.push(contents) }
+    @meddle()
+    answer
+  }
+
+  forward begin, write, list, stat_path, prefetch, mkdir, mkdir_above, rename, remove
+}
+
+test "however and whenever a trace changes, it only passes if it was replayed as it was seen" (
+  plan: List<Meddling?>,
+) {
+  put("traces/a", "0 tick")
+  put("traces/runs/t", "0 submit 000")
+  var disk = MeddledDisk { plan }
+  report = with Fs = edit disk { check_folder(grants.readable("traces")) }
+
+  if not disk.seen.all(contents => disk.was_read.has(contents)) {
+    expect report.printed()
+      == if disk.was_read.size == 2 {
+        ["runs/t: trace changed during the check"]
+      } else {
+        ["runs/t: no such file or folder"]
+      }
+  }
+
+  if not disk.was_touched_once_seen { expect report.findings.is_empty() }
+  expect report.findings.all(finding => finding.file == "runs/t")
+}
+
 test "a cancel fails the call, and isn't blamed on a trace" {
   put("a", late)
   folder = grants.readable(".")
