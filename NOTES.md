@@ -20,7 +20,7 @@ Rules 1 to 4 and 11 to 13 are about a trace that can be read and isn't rejected.
 7. My traces are only read, and nothing outside their folder is.
 8. A timeout that fires twice above a trace's first bad line is always reported, and so is one that was due before the last good tick, never fired and wasn't canceled in time.
 9. No timeout is blamed for what the lost rest of the last good tick could have put right.
-10. A report with no findings means that every trace in the folder and below it was read, had an event and was replayed to its end.
+10. A report with no findings means that every trace that the check saw, in the folder and below it, had an event and was replayed to its end as it was when seen.
 11. In a trace with no findings, every arming fired exactly once, on its due tick, or was canceled in time and never fired, or is the last of its name and isn't yet due when the trace ends.
 12. A name that fires more often than it's armed is always reported, however often it's updated.
 13. An update that comes too late never excuses a late or missing firing.
@@ -28,6 +28,7 @@ Rules 1 to 4 and 11 to 13 are about a trace that can be read and isn't rejected.
 15. For each trace, the violations listed and the count of those not listed add up to the violations that it has with no limit.
 16. A violation that's listed is just as it would be with no limit, and in the same order.
 17. A trace with a zero byte never passes.
+18. A folder that nothing touches during the check is never said to have changed.
 
 ## Other rules
 - A trace that isn't rejected holds the whole of its last tick, so a timeout that's due then and hasn't fired is reported.
@@ -49,6 +50,8 @@ Rules 1 to 4 and 11 to 13 are about a trace that can be read and isn't rejected.
 - A line that a crash cut short is taken as it stands if it's still well formed, as `6 fire a` is when it was to be `6 fire ab`.
 - A hidden link or pipe is a trace, and so is an empty file that's only in a hidden folder. Whether a hidden file is empty is judged when it's listed.
 - The folder is listed twice before any trace is read, and a file in either listing is a trace. So one that's renamed meanwhile is replayed, or is reported as missing under its old name, or both. One that's added later, or renamed during both listings, may be missed.
+- A trace has changed if the two listings disagree about it, even if it's then put back. So has one that's removed or renamed while it's being read.
+- If a trace was read but then can't be looked up, it isn't said to have changed. It's reported as unreadable, unless it has other findings.
 - A subfolder that fails in either listing is a finding, and any traces that the other listing saw in it are checked too. One that has gone by the time it's listed isn't a finding.
 - An entry that can't even be looked up, such as a dead mount, may be a subfolder, so it's reported as unreadable and isn't counted, unless the other listing saw a trace there.
 - A link to a file is followed if it stays inside the folder all the way. Any other link, and a pipe or a device, is reported as unreadable.

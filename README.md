@@ -28,6 +28,7 @@ Each finding has a `file` and a `problem`:
 | `:rejected(bad)` | The trace was only replayed down to its first bad line (below). `bad` has that `line`, and a `flaw`: `:malformed` or `:ticks_go_backwards(from, to)`. |
 | `:no_events` | The trace has no event and no bad line, as when its run crashed before it wrote anything. One `tick` line is an event. |
 | `:unreadable(error)` | The file couldn't be read, or is too large (below). Or `file` is a subfolder that couldn't be listed, which isn't in `trace_count`. |
+| `:changed` | The trace was replaced or written to during the check (below). |
 
 To try it, build the demo and run it on the sample traces:
 
@@ -42,6 +43,16 @@ To try it, build the demo and run it on the sample traces:
     6 findings in 4 traces
 
 One trace is held in memory at a time. One of 8 million lines (250 MB) took about 2 seconds and 1 GB. So that a stray core dump can't use up your memory, a file of over 1 GiB is reported as unreadable. To change that limit, write `check_folder(folder, max_trace_bytes: 4 << 30)`. A file within the limit can still be too much for a small machine, and then your program ends.
+
+### Traces that change during the check
+A trace must be the same file, unchanged, from when the check first sees it until it has been read. If it's rotated, overwritten or appended to, or a folder or link above it is swapped, you get the findings for what was read, and then `run: trace changed during the check`. One that has gone, or can't be read, is just reported as unreadable.
+
+The check compares the file's identity, size and time of last change, as they were listed and just after the read. So **these changes can't be noticed:**
+- One that keeps the size and the time. That's so of a write of the same size within a tick of the disk's clock (a few milliseconds, or 2 seconds on FAT), one that puts the time back, as `cp -p` can, and a write through a memory mapping. A new file may also be given a removed one's identity.
+- One that's undone in time, as when a trace is moved away for another, which is read, and is then moved back.
+- One that the disk doesn't show yet, as when a network mount caches what it knows of a file.
+- Any change to a trace after it has been read, and a trace that's added after the listing.
+- For a link to a file, a change to that file. It's only noticed under the file's own name.
 
 ### Limiting the violations that are listed
 One bad run can have a million violations. To list just the first few of each trace and count the rest, write `check_folder(folder, max_violations: 10)`. The limit may be 0, and by default there's none. The demo takes it as a second argument:
@@ -62,7 +73,7 @@ As that shows, **some violations are listed even past the limit,** since they mu
 
 So a run that loses a million timeouts, or fires each of them twice, still gives a million findings.
 
-The count comes after the trace's listed violations and before any rejection, and only if something was left out. Each trace has the whole limit to itself, and is replayed as far as it is with none. A rejection, a trace with no events and anything unreadable are always reported, and use none of it. The two faults that are left out above a bad line (below) aren't counted.
+The count comes after the trace's listed violations and before any rejection, and only if something was left out. Each trace has the whole limit to itself, and is replayed as far as it is with none. A rejection, a trace with no events, a trace that changed and anything unreadable are always reported, and use none of it. The two faults that are left out above a bad line (below) aren't counted.
 
 A limit saves time when it leaves much out, and otherwise changes it by a few percent. The exception that was measured is a million different names that fire with no arming, which took about a third longer with a limit than without.
 
@@ -125,9 +136,10 @@ The proofs run from each folder's entries and each file's bytes to the report th
 
 **The report** (ringreplay.stet).
 - Every trace that's found is read once, whole, with your `max_trace_bytes` as the limit.
-- The report has exactly each trace's problems, under its name: its violations and any rejection, or that it has no events, or why it couldn't be read. It also has one finding for each subfolder that couldn't be listed. They're sorted by path.
+- The report has exactly each trace's problems, under its name: its violations and any rejection, or that it has no events, and then any change, or else why it couldn't be read. It also has one finding for each subfolder that couldn't be listed. They're sorted by path.
 - The call fails only if the handle is refused, there's no trace and nothing to report, the search as a whole fails, or a read is interrupted.
-- If there are no findings, every trace that was found was read, had an event and was replayed to its end, and no subfolder that's still there failed to be listed.
+- If there are no findings, every trace that was found was read, had an event and was replayed to its end, and no subfolder that's still there failed to be listed. After its read, each one also had the identity, size and time that every listing of it had seen.
+- A trace is only said to have changed if two of those looks at it differed.
 
 **A line** (event.stet, against the definitions in syntax.stet). One that has a zero byte or isn't UTF-8 is malformed. Otherwise it's skipped exactly when it's blank or a comment. Any other line is read as the event that it spells, with its numbers and its timeout's name in full, and is malformed exactly when it spells none.
 
@@ -162,6 +174,7 @@ In the lines above a bad one:
 
 ## What's only tested
 - That a trace which is renamed during the listing is still found, that a handle on certain names is told from one on a whole folder, and that a path is put together rightly from its names.
+- That a trace which is rotated, overwritten or appended to does look different, and that an untouched one doesn't.
 - That a locked subfolder is reported under its own path and doesn't fail the listing as a whole, and what happens to links, pipes and failing disks. Stet's `grants` keeps reads inside the folder, by a check at run time.
 - That a deadline which passes during a read or a listing fails the call, and isn't blamed on a trace or a subfolder.
 - The rest of a printed finding: its wording, its numbers and the timeout's name.

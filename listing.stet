@@ -2,13 +2,16 @@
 import grants
 import io
 
+// `stat` is how the trace looked to one listing, and `has_changed` says that the other disagreed.
+pub data Trace { path: Text, stat: io.Stat, has_changed: Bool = false }
+
 // Both have paths inside the top folder, which is itself ".". An entry that can't be looked up may
 // be a subfolder, so it's among the `unlisted`.
-pub data Listing { traces: List<Text> = [], unlisted: Map<Text, io.Error> = Map() }
+pub data Listing { traces: List<Trace> = [], unlisted: Map<Text, io.Error> = Map() }
 
 // What's directly in one folder. An entry that can't be looked up is `unknown`.
 data Contents {
-  traces: List<Text> = [],
+  traces: List<Trace> = [],
   subfolders: List<Text> = [],
   unknown: Map<Text, io.Error> = Map(),
 }
@@ -17,15 +20,24 @@ data Contents {
 pub fn list_files(folder: grants.Readable) -> Listing fails io.Error {
   // It has all that a walk saw and nothing else, with the traces sorted and each path there once.
   claim if succeeds {
-    every file: Text {
-      result.traces.has(file) == any walk_files returned seen { seen.traces.has(file) }
+    every walk_files returned seen {
+      every sighting in seen.traces { stands_for(result.traces, sighting) }
+    }
+  }
+
+  claim if succeeds {
+    every trace in result.traces {
+      (any walk_files returned seen { saw(seen.traces, trace) })
+        and if trace.has_changed {
+          any walk_files returned seen { saw_otherwise(seen.traces, trace) }
+        }
     }
   }
 
   claim if succeeds {
     every path: Text {
       result.unlisted.has(path)
-        == (not result.traces.has(path)
+        == (not has_path(result.traces, path)
           and any walk_files returned seen { seen.unlisted.has(path) })
     }
   }
@@ -37,7 +49,7 @@ pub fn list_files(folder: grants.Readable) -> Listing fails io.Error {
   }
 
   claim if succeeds {
-    every at in 1..result.traces.size { result.traces[at - 1] < result.traces[at] }
+    every at in 1..result.traces.size { result.traces[at - 1].path < result.traces[at].path }
   }
 
   claim fails == walk_files failed _
@@ -46,11 +58,33 @@ pub fn list_files(folder: grants.Readable) -> Listing fails io.Error {
   var listing = walk_files(folder)
   again = walk_files(folder)
   listing.traces.extend(again.traces)
-  listing.traces.sort()
-  listing.traces.dedup()
+  listing.traces.sort_by(trace => trace.path[..])
+  listing.traces = merge(listing.traces)
   listing.add_unlisted(again.unlisted)
   listing.settle_lookups()
   listing
+}
+
+// Makes one trace of the sightings that share a path.
+fn merge(sightings: [Trace]) -> List<Trace> {
+  proved require every j in 0..sightings.size {
+    every i in 0..j { sightings[i].path <= sightings[j].path }
+  }
+
+  claim is_merged(result, sightings)
+
+  var traces = List<Trace>()
+  for done, sighting in sightings {
+    invariant is_merged(traces, sightings[..done])
+
+    if edit traces.last() is some(last) and last.path == sighting.path {
+      if last.stat != sighting.stat { last.has_changed = true }
+    } else {
+      traces.push(Trace { path: sighting.path, stat: sighting.stat })
+    }
+  }
+
+  traces
 }
 
 fn Listing.add_unlisted(edit self, more: Map<Text, io.Error>) {
@@ -66,11 +100,11 @@ fn Listing.add_unlisted(edit self, more: Map<Text, io.Error>) {
 fn Listing.settle_lookups(edit self) {
   claim @traces == old @traces
   claim every path: Text {
-    @unlisted.get(path) == if @traces.has(path) { none } else { (old @unlisted).get(path) }
+    @unlisted.get(path) == if has_path(@traces, path) { none } else { (old @unlisted).get(path) }
   }
 
   if @unlisted.is_empty() { return }
-  files = Set.of(@traces)
+  files = Set.of(@traces.map(trace => trace.path))
   @unlisted.retain((path, _) => not files.has(path))
 }
 
@@ -110,7 +144,7 @@ fn list_folder(folder: grants.Readable, path: Str) -> Contents fails io.Error {
   claim every grants.Readable.list returned entries {
     succeeds
       and result.unknown.is_empty()
-      and result.traces == traces_among(entries).map(name => join(path, name))
+      and result.traces == traces_among(path, entries)
       and every entry in entries {
         if entry.stat.kind is :folder { result.subfolders.has(join(path, entry.name)) }
       }
@@ -128,7 +162,8 @@ fn list_folder(folder: grants.Readable, path: Str) -> Contents fails io.Error {
   }
 
   Contents {
-    traces: entries.filter(is_trace).map(entry => join(path, entry.name)),
+    traces: entries.filter(is_trace)
+      .map(entry => Trace { path: join(path, entry.name), stat: entry.stat }),
     subfolders: entries
       .filter(entry => entry.stat.kind == :folder)
       .map(entry => join(path, entry.name)),
@@ -156,7 +191,7 @@ fn look_up_each(folder: grants.Readable, path: Str) -> Contents? fails io.Error 
 
     stat = found else continue
     if stat.kind == :folder { contents.subfolders.push(below) }
-    if is_trace(io.Entry { name, stat }) { contents.traces.push(below) }
+    if is_trace(io.Entry { name, stat }) { contents.traces.push(Trace { path: below, stat }) }
   }
 
   if contents.unknown.is_empty() { none } else { contents }
@@ -170,6 +205,17 @@ fn is_trace(entry: io.Entry) -> Bool {
 
 fn join(path: Str, name: Str) -> Text {
   if path == "." { name } else { "{path}/{name}" }
+}
+
+// Whether the trace's path still has the file that was listed, with the same size and time.
+pub fn is_as_listed(folder: grants.Readable, trace: Trace) -> Bool fails io.Error {
+  claim fails == grants.Readable.stat failed _
+  claim if succeeds {
+    result
+      == (not trace.has_changed and grants.Readable.stat(_, trace.path) returned some(trace.stat))
+  }
+
+  not trace.has_changed and folder.stat(trace.path) == trace.stat
 }
 
 // A handle that allows only certain names denies any other, even one that no file can have. One on
@@ -213,6 +259,33 @@ fn about_top_folder(error: io.Error) -> io.Error {
 
 // The claims above are written in these terms.
 
+spec fn has_path(traces: [Trace], path: Str) -> Bool {
+  any trace in traces { trace.path == path }
+}
+
+spec fn is_merged(traces: [Trace], sightings: [Trace]) -> Bool {
+  (every at in 1..traces.size { traces[at - 1].path < traces[at].path })
+    and (every sighting in sightings { stands_for(traces, sighting) })
+    and every trace in traces {
+      saw(sightings, trace) and if trace.has_changed { saw_otherwise(sightings, trace) }
+    }
+}
+
+// One of the traces has the sighting's path, and either looked the same or is marked as changed.
+spec fn stands_for(traces: [Trace], sighting: Trace) -> Bool {
+  any trace in traces {
+    trace.path == sighting.path and (trace.stat == sighting.stat or trace.has_changed)
+  }
+}
+
+spec fn saw(sightings: [Trace], trace: Trace) -> Bool {
+  any sighting in sightings { sighting.path == trace.path and sighting.stat == trace.stat }
+}
+
+spec fn saw_otherwise(sightings: [Trace], trace: Trace) -> Bool {
+  any sighting in sightings { sighting.path == trace.path and sighting.stat != trace.stat }
+}
+
 // It has exactly the traces that were seen, and the subfolders that failed, unless they'd gone.
 spec fn Listing.has_what_was_listed(self) -> Bool {
   (every list_folder returned contents {
@@ -249,13 +322,16 @@ spec fn Contents.accounts_for(self, path: Str, names: [Text]) -> Bool {
           and (found is none
             or found is some(stat)
               and stat.kind is not :folder
-              and (@traces.has(below) or not should_be_replayed(io.Entry { name, stat })))
+              and (@traces.has(Trace { path: below, stat })
+                or not should_be_replayed(io.Entry { name, stat })))
       }
   }
 }
 
-spec fn traces_among(entries: [io.Entry]) -> [Text] {
-  entries.filter(entry => should_be_replayed(entry)).map(entry => entry.name)
+spec fn traces_among(path: Str, entries: [io.Entry]) -> [Trace] {
+  entries
+    .filter(entry => should_be_replayed(entry))
+    .map(entry => Trace { path: join(path, entry.name), stat: entry.stat })
 }
 
 // It's neither a folder, nor a regular file of zero bytes whose own name begins with a dot.

@@ -11,7 +11,7 @@ import io
 import printf
 import ./event { Event }
 import ./excerpt
-import ./listing { Listing, list_files }
+import ./listing { Listing, Trace, is_as_listed, list_files }
 import ./recording { Parsed }
 import ./replay
 import ./rules
@@ -35,6 +35,7 @@ pub type Problem =
   | unreadable(io.Error)
   | no_events
   | not_listed(count: Size)  // how many of the trace's violations `max_violations` left out
+  | changed  // It was replaced or written to, between being listed and being read to its end.
 
 // The folder has no traces. That's most likely the wrong folder, so it doesn't count as a pass.
 pub data NoTraces {}
@@ -71,6 +72,7 @@ Finding is Shown {
       :no_events => " trace has no events"
       :not_listed(1) => " 1 violation not listed"
       :not_listed(count) => " {count} violations not listed"
+      :changed => " trace changed during the check"
     }
 
     printf.replace_control_chars(@file) + ":" + printf.replace_control_chars(rest)
@@ -108,9 +110,9 @@ pub fn check_folder(
   claim list_files.calls.size == if fails NotWholeFolder(_) { 0 } else { 1 }
 
   // Every file that's listed is checked once, in order, and all of its problems are reported.
-  claim before check_file(_, file, _, limit) {
+  claim before check_file(_, trace, _, limit) {
     last list_files returned listed
-      and listed.traces.get(check_file.calls.size) == file
+      and listed.traces.get(check_file.calls.size) == trace
       and limit == max_violations
   }
 
@@ -143,6 +145,12 @@ pub fn check_folder(
       }
   }
 
+  // What was read was what had been listed, too.
+  claim if succeeds and result.findings.is_empty() {
+    last list_files returned listed
+      and every trace in listed.traces { is_as_listed(_, trace) returned true }
+  }
+
   if not listing.is_whole_folder(folder) { fail NotWholeFolder {} }
   Listing { traces, unlisted } = list_files(folder)
   if traces.is_empty() and unlisted.is_empty() { fail NoTraces {} }
@@ -153,20 +161,23 @@ pub fn check_folder(
     invariant findings == findings_so_far(traces)
     invariant has_all_that_was_read(findings, max_violations)
     invariant if findings.is_empty() { grants.Readable.read never failed }
+    invariant if findings.is_empty() {
+      every checked in traces[..at] { is_as_listed(_, checked) returned true }
+    }
 
     problems = check_file(folder, trace, max_trace_bytes, max_violations)
     spec earlier = findings
     for done, problem in problems {
-      invariant findings == earlier + findings_in(trace, problems[..done])
+      invariant findings == earlier + findings_in(trace.path, problems[..done])
 
-      findings.push(Finding { file: trace, problem })
+      findings.push(Finding { file: trace.path, problem })
     }
 
-    prove has_all(findings, trace, problems)
-    proof adding_loses_nothing(earlier, findings_in(trace, problems))
+    prove has_all(findings, trace.path, problems)
+    proof adding_loses_nothing(earlier, findings_in(trace.path, problems))
     prove every grants.Readable.read(_, file) returned contents {
       if check_contents(contents, max_violations) returns found {
-        has_all(earlier, file, found) or file == trace and found == problems
+        has_all(earlier, file, found) or file == trace.path and problems.starts_with(found)
       }
     }
   }
@@ -184,35 +195,58 @@ pub fn check_folder(
 
 fn check_file(
   folder: grants.Readable,
-  file: Str,
+  trace: Trace,
   max_trace_bytes: Size,
   max_violations: Size?,
 ) -> List<Problem> fails io.Error {
-  // The whole file is read once, and its problems are those of its contents.
+  // The whole file is read once, and its problems are those of its contents, and then any change.
   claim grants.Readable.read.calls.size == 1
   claim before grants.Readable.read(_, name, max_bytes) {
-    name == file and max_bytes == max_trace_bytes
+    name == trace.path and max_bytes == max_trace_bytes
   }
 
-  claim every grants.Readable.read(_, name) returned contents {
-    name == file and succeeds and result == check_contents(contents, max_violations)
+  claim after grants.Readable.read(_, name) returned contents {
+    problems = check_contents(contents, max_violations)
+    name == trace.path
+      and (is_as_listed(_, trace) returned true and succeeds and result == problems
+        or is_as_listed(_, trace) returned false
+          and succeeds
+          and result == problems + [Problem.changed]
+        or any is_as_listed(_, looked_up) failed e {
+          looked_up == trace
+            and if interrupts(e) {
+              fails
+            } else {
+              succeeds
+                and result == if problems.is_empty() { [Problem.unreadable(e)] } else { problems }
+            }
+        })
   }
+
+  // The harm: a trace isn't said to have changed unless it looked different.
+  claim if succeeds and result.has(:changed) { is_as_listed(_, trace) returned false }
 
   // A file that can't be read is a problem, and only stops the check if the others would fail too.
   claim every grants.Readable.read failed e {
-    if e.reason is :canceled or e.reason is :busy and grants.Readable.list_names failed _ {
-      fails
-    } else {
-      succeeds and result == [:unreadable(e)]
-    }
+    if interrupts(e) { fails } else { succeeds and result == [:unreadable(e)] }
   }
 
-  contents = folder.read(file, max_trace_bytes) catch e {
+  contents = folder.read(trace.path, max_trace_bytes) catch e {
     listing.fail_if_interrupted(folder, e)
     return [:unreadable(e)]
   }
 
-  check_contents(contents, max_violations)
+  // This comes before the replay, so that a change after the read isn't held against the trace.
+  is_unchanged = is_as_listed(folder, trace) catch e {
+    // The trace may or may not have changed, so it isn't said to have, but it can't pass.
+    listing.fail_if_interrupted(folder, e)
+    found = check_contents(contents, max_violations)
+    return if found.is_empty() { [:unreadable(e)] } else { found }
+  }
+
+  var problems = check_contents(contents, max_violations)
+  if not is_unchanged { problems.push(:changed) }
+  problems
 }
 
 fn check_contents(contents: [u8], max_violations: Size?) -> List<Problem> {
@@ -322,6 +356,10 @@ fn describe_flaw(flaw: Flaw) -> Text {
 
 // The claims above are written in these terms.
 
+spec fn interrupts(error: io.Error) -> Bool {
+  error.reason is :canceled or error.reason is :busy and grants.Readable.list_names failed _
+}
+
 spec fn problems_for(events: [Event], violations: [Violation], max_violations: Size?) -> [Problem] {
   limit = max_violations else return violations.map(violation => Problem.violation(violation))
   listed = listed_among(events, violations, limit, violations.size)
@@ -350,7 +388,7 @@ spec fn violations_in(problem: Problem) -> Int {
   match problem {
     :violation(_) => 1
     :not_listed(count) => count
-    :rejected(_) | :unreadable(_) | :no_events => 0
+    :rejected(_) | :unreadable(_) | :no_events | :changed => 0
   }
 }
 
@@ -379,14 +417,14 @@ spec fn is_sorted_by_file(sorted: [Finding], found: [Finding]) -> Bool {
 }
 
 // What the calls of `check_file` have returned, each under the name of its file.
-spec fn findings_so_far(files: [Text]) -> [Finding] {
-  gathered(files, check_file.calls.map(call => call.result else []))
+spec fn findings_so_far(traces: [Trace]) -> [Finding] {
+  gathered(traces, check_file.calls.map(call => call.result else []))
 }
 
-spec fn gathered(files: [Text], results: [List<Problem>]) -> [Finding] {
+spec fn gathered(traces: [Trace], results: [List<Problem>]) -> [Finding] {
   problems = results.last() else return []
-  file = files.get(results.size - 1) else return []
-  gathered(files, results[..results.size - 1]) + findings_in(file, problems)
+  trace = traces.get(results.size - 1) else return []
+  gathered(traces, results[..results.size - 1]) + findings_in(trace.path, problems)
 }
 
 spec fn has_all_that_was_read(findings: [Finding], max_violations: Size?) -> Bool {

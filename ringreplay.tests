@@ -564,6 +564,31 @@ test "what was read of a trace that changed comes first, and the change uses non
   expect check_while([:write("run", text)], limit: limit).printed() == found_then_change
 }
 
+test "a trace that can't be looked up after it's read doesn't pass, and isn't said to have changed" {
+  put("a", good)
+  put("b", late)
+  faults = "error(Fs.stat_path, 1, failed(other)), error(Fs.stat_path, 2, failed(other))"
+  expect simulate(replay: faults, () => check()).findings == [unreadable("a", :other), late_in("b")]
+}
+
+test "a trace that's swapped between the two listings has changed, even if it's put back" {
+  put("traces/runs/t", "0 submit 000")
+  put("spare", fired_twice)
+  swap: List<Change> = [
+    :move("traces/runs/t", "x"),
+    :move("spare", "traces/runs/t"),
+    :move("x", "spare"),
+  ]
+  make_all(swap)
+  swapped = grants.readable("traces").list("runs")
+  make_all(swap)
+
+  top = grants.readable("traces").list(".")
+  for listed in [top, swapped] { Fs.list_with_stat.answer_next(:ok(listed)) }
+  expect check_folder(grants.readable("traces")).printed()
+    == ["runs/t: trace changed during the check"]
+}
+
 // Ways to change traces/runs/t. All but `grow` keep its size, and `rotate` keeps its time too.
 type Meddling = overwrite | grow | rotate | rotate_folder | remove
 
@@ -637,9 +662,10 @@ test "however and whenever a trace changes, it only passes if it was replayed as
 test "a cancel fails the call, and isn't blamed on a trace" {
   put("a", late)
   folder = grants.readable(".")
+  trace = list_files(folder).traces[0]
   _ = tasks.within(1s, () => {
     _ = tasks.sleep(2s)
-    expect check_file(folder, "a", late.size, none) fails io.Error { reason: :canceled, .. }
+    expect check_file(folder, trace, late.size, none) fails io.Error { reason: :canceled, .. }
     expect check_folder(folder) fails io.Error { reason: :canceled, .. }
   })
 }
