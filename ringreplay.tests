@@ -317,11 +317,35 @@ test "a file that's over the limit is a finding, and one that's just at it is re
     == [unreadable("a", :too_large), late_in("b")]
 }
 
-test "a link to a folder or to nothing is a finding" {
-  put("runs/a", good)
-  file_details.make_symlink("runs", "latest")
-  file_details.make_symlink("gone", "lost")
-  expect check().findings == [unreadable("latest", :is_folder), unreadable("lost", :missing)]
+test "a link to a folder inside is no finding, and isn't a trace" {
+  put("run-7/t", "0 tick")
+  file_details.make_symlink("run-7", "latest")
+  file_details.make_symlink("..", "run-7/up")
+  expect check() == Report { trace_count: 1, findings: [] }
+}
+
+test "a folder's traces are checked once, under their own paths, though a link leads to it" {
+  put("good", "0 tick")
+  put("run-7/t", fired_twice)
+  file_details.make_symlink("run-7", "latest")
+  expect check().trace_count == 2
+  expect messages() == ["run-7/t:3: timeout a fired on tick 6, but had already fired at line 2"]
+}
+
+test "an empty subfolder and a link to it aren't a pass" {
+  io.make_folders("run-7")
+  file_details.make_symlink("run-7", "latest")
+  expect check() fails NoTraces {}
+}
+
+test "a link to a folder outside, or to nothing, is an unreadable trace" {
+  for file in ["traces/a", "outside/a"] { put(file, good) }
+  file_details.make_symlink("../outside", "traces/latest")
+  file_details.make_symlink("gone", "traces/lost")
+  expect check_folder(grants.readable("traces")) == Report {
+    trace_count: 3,
+    findings: [unreadable("latest", :denied), unreadable("lost", :missing)],
+  }
 }
 
 test "a link is followed only inside the folder" {
