@@ -332,6 +332,42 @@ test "a folder's traces are checked once, under their own paths, though a link l
   expect messages() == ["run-7/t:3: timeout a fired on tick 6, but had already fired at line 2"]
 }
 
+// Where a link is, inside traces/, and its way to a folder.
+table FolderLink | at: Str        | to: Str {
+  down           | "latest"       | "runs/7"
+  up             | "runs/7/up"    | "../.."
+  itself         | "runs/here"    | "."
+  sideways       | "runs/other"   | "../empty"
+  chained        | ".newest"      | "fixed"
+  through        | "runs/7/again" | "../../fixed/7"
+}
+
+test "whichever links lead to folders inside, the report is as it is without them" (
+  links: Set<FolderLink>,
+  is_good: Bool,
+) {
+  put("traces/runs/7/t", if is_good { good } else { late })
+  io.make_folders("traces/empty")
+  file_details.make_symlink("runs", "traces/fixed")
+  for link in links { make_all([:link("traces/{link.at}", to: link.to)]) }
+
+  // An entry that can't be looked up makes the listing go one name at a time.
+  var findings: List<Finding> = if is_good { [] } else { [late_in("runs/7/t")] }
+  if each(false, true) {
+    put("traces/runs/7/x", good)
+    Fs.denied.push("traces/runs/7/x")
+    findings.push(unreadable("runs/7/x", :denied))
+  }
+
+  expect check_folder(grants.readable("traces")) == Report { trace_count: 1, findings }
+}
+
+test "a trace that's replaced by a link to a folder during the check is still a finding" {
+  for file in ["big", "run", "runs/a"] { put(file, good) }
+  expect check_while([:remove("run"), :link("run", to: "runs")]).findings
+    == [unreadable("run", :is_folder)]
+}
+
 test "an empty subfolder and a link to it aren't a pass" {
   io.make_folders("run-7")
   file_details.make_symlink("run-7", "latest")
