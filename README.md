@@ -17,7 +17,11 @@ fn main() -> u8 {
 
 **The handle has to be on a whole folder.** One that allows only certain names, as from `grants.readable_files` or `restrict_to`, could leave a trace out without a word. So the call fails at once with `NotWholeFolder`, whose message says that a handle on a whole folder is needed.
 
-Every file in the folder and below it is replayed as a trace of its own. The one exception is a regular file of zero bytes whose own name begins with a dot, such as `.gitkeep`, which gives no finding and isn't in `trace_count`. All is well exactly when `findings` is empty. The call fails if there's no trace and nothing to report, if the top folder can't be listed, or if a cancel or your deadline interrupts the reading. If the top folder can't be listed, the failure is an `io.Error` whose `reason` says why, and it prints as `"the folder of traces": no such file or folder`.
+Every file in the folder and below it is replayed as a trace of its own. There are two exceptions, which give no finding and aren't in `trace_count`:
+- a regular file of zero bytes whose own name begins with a dot, such as `.gitkeep`
+- a link that leads to a folder and stays inside the checked folder all the way, such as `latest`. That folder's traces are checked once, under their own paths.
+
+All is well exactly when `findings` is empty. The call fails if there's no trace and nothing to report, if the top folder can't be listed, or if a cancel or your deadline interrupts the reading. If the top folder can't be listed, the failure is an `io.Error` whose `reason` says why, and it prints as `"the folder of traces": no such file or folder`.
 
 Each finding has a `file` and a `problem`:
 
@@ -132,7 +136,7 @@ A rejected trace first gets the violations that the lines above its first bad li
 ## What's proved
 The proofs run from each folder's entries and each file's bytes to the report that you get. They take Stet's own library as given, including how it lists a folder and splits text into lines and words. They're about what a trace records: each firing counts as that of the latest arming of its name, so a stale one can pass for a good one (above).
 
-**Finding the traces** (listing.stet). Every subfolder that's seen is searched, whatever its name or depth, unless it has gone or is reported as unreadable. An entry that can't be looked up is reported too. Every other entry is a trace, except an empty hidden file.
+**Finding the traces** (listing.stet). Every subfolder that's seen is searched, whatever its name or depth, unless it has gone or is reported as unreadable. An entry that can't be looked up is reported too. Every other entry is a trace, except an empty hidden file, or a link that the handle follows to a folder.
 
 **The report** (ringreplay.stet).
 - Every trace that's found is read once, whole, with your `max_trace_bytes` as the limit.

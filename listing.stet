@@ -87,6 +87,18 @@ fn merge(sightings: [Trace]) -> List<Trace> {
   traces
 }
 
+// A link to a folder is left out, since that folder's traces are found under their own paths.
+fn Listing.add_traces(edit self, folder: grants.Readable, found: [Trace]) {
+  claim identical(@unlisted, old @unlisted)
+  claim @has_added(old @traces, found)
+
+  for done, trace in found {
+    invariant @has_added(old @traces, found[..done])
+
+    if not is_link_to_folder(folder, trace) { @traces.push(trace) }
+  }
+}
+
 fn Listing.add_unlisted(edit self, more: Map<Text, io.Error>) {
   claim @traces == old @traces
   claim every path: Text {
@@ -130,7 +142,7 @@ fn walk_files(folder: grants.Readable) -> Listing fails io.Error {
       continue
     }
 
-    listing.traces.extend(contents.traces)
+    listing.add_traces(folder, contents.traces)
     listing.add_unlisted(contents.unknown)
     waiting.extend(contents.subfolders)
   }
@@ -201,6 +213,19 @@ fn look_up_each(folder: grants.Readable, path: Str) -> Contents? fails io.Error 
 fn is_trace(entry: io.Entry) -> Bool {
   is_placeholder = entry.stat.kind == :file and entry.stat.size == 0 and entry.name.starts_with(".")
   entry.stat.kind != :folder and not is_placeholder
+}
+
+// The handle only follows a link that stays inside it. Listing the link would tell too, but would
+// take as long as its folder is large.
+fn is_link_to_folder(folder: grants.Readable, trace: Trace) -> Bool {
+  claim result
+    == (trace.stat.kind is :link and any grants.Readable.read_bytes_at(_, name) failed e {
+      name == trace.path and e.reason is :is_folder
+    })
+
+  if trace.stat.kind is not :link { return false }
+  _ = folder.read_bytes_at(trace.path, 0, 1) catch e { return e.reason is :is_folder }
+  false
 }
 
 fn join(path: Str, name: Str) -> Text {
@@ -288,12 +313,14 @@ spec fn saw_otherwise(sightings: [Trace], trace: Trace) -> Bool {
 
 // It has exactly the traces that were seen, and the subfolders that failed, unless they'd gone.
 spec fn Listing.has_what_was_listed(self) -> Bool {
-  (every list_folder returned contents {
-    (every file in contents.traces { @traces.has(file) })
-      and every path, _ in contents.unknown { @unlisted.has(path) }
+  (after list_folder returned contents {
+    (every file in contents.traces {
+      @traces.has(file) or is_link_to_folder(_, file) returned true
+    }) and every path, _ in contents.unknown { @unlisted.has(path) }
   })
     and (every file in @traces {
-      any list_folder returned contents { contents.traces.has(file) }
+      is_link_to_folder(_, file) returned false
+        and any list_folder returned contents { contents.traces.has(file) }
     })
     and (after list_folder(_, path) failed _ {
       @unlisted.has(path) or is_gone(path: path) returned true
@@ -301,6 +328,16 @@ spec fn Listing.has_what_was_listed(self) -> Bool {
     and every path, error in @unlisted {
       (any list_folder(_, tried) failed e { tried == path and e == error })
         or any list_folder returned contents { contents.unknown.get(path) == error }
+    }
+}
+
+spec fn Listing.has_added(self, earlier: [Trace], found: [Trace]) -> Bool {
+  (every trace in earlier { @traces.has(trace) })
+    and (every trace in found {
+      @traces.has(trace) or is_link_to_folder(_, trace) returned true
+    })
+    and every trace in @traces {
+      earlier.has(trace) or found.has(trace) and is_link_to_folder(_, trace) returned false
     }
 }
 

@@ -103,6 +103,7 @@ pub fn check_folder(
     grants.Readable.list_names,
     grants.Readable.stat,
     grants.Readable.read,
+    grants.Readable.read_bytes_at,
   ]
 
   // Nothing is listed unless the handle is on a whole folder.

@@ -48,14 +48,26 @@ expect "$work/traces" 0 <<'END'
 0 findings in 1 trace
 END
 
+# A link to a folder inside is no trace, even if it makes a loop.
+mkdir "$work/traces/run-7"
+ln -s run-7 "$work/traces/latest"
+ln -s .. "$work/traces/run-7/up"
+expect "$work/traces" 0 <<'END'
+0 findings in 1 trace
+END
+
 # A pipe mustn't hang the check, and a link mustn't lead it out of the folder.
 mkfifo "$work/traces/pipe"
 echo "0 fire secret" > "$work/outside"
 ln -s ../outside "$work/traces/link"
+ln -s pipe "$work/traces/to-pipe"
+ln -s .. "$work/traces/up"
 expect "$work/traces" 1 <<'END'
 link: access is denied
 pipe: it's a pipe, a socket or a device that can't be used here
-2 findings in 3 traces
+to-pipe: it's a pipe, a socket or a device that can't be used here
+up: access is denied
+4 findings in 5 traces
 END
 
 # A file that's too large for memory mustn't stop the check. This one takes up no space on the disk.
