@@ -624,6 +624,19 @@ test "what was read of a trace that changed comes first, and the change uses non
   expect check_while([:write("run", text)], limit: limit).printed() == found_then_change
 }
 
+test "a link has changed if it's moved, or if it led to no bytes and now does" {
+  for file in ["big", "run-7", "run-8"] { put(file, good) }
+  put(".next", "")
+  (to, changes): (Text, List<Change>) = each(
+    ("run-7", [:remove("run"), :link("run", to: "run-8")]),
+    ("run-9", [:write("run-9", good)]),
+    (".next", [:write(".next", good)]),
+  )
+
+  make_all([:link("run", to)])
+  expect check_while(changes).printed() == [run_changed]
+}
+
 test "a trace that can't be looked up after it's read doesn't pass, and isn't said to have changed" {
   put("a", good)
   put("b", late)
