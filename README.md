@@ -56,7 +56,7 @@ The check compares the file's identity, size and time of last change, as they we
 - One that's undone in time, as when a trace is moved away for another, which is read, and is then moved back.
 - One that the disk doesn't show yet, as when a network mount caches what it knows of a file.
 - Any change to a trace after it has been read, and a trace that's added after the listing.
-- For a link to a file, a change to that file. It's only noticed under the file's own name.
+- For a link to a file, a change to that file, or to another link on the way to it. The file is still checked under its own name, and a change before it's read there is reported there. A link that led to nothing or to an empty file is said to have changed if it then has something to read.
 
 ### Limiting the violations that are listed
 One bad run can have a million violations. To list just the first few of each trace and count the rest, write `check_folder(folder, max_violations: 10)`. The limit may be 0, and by default there's none. The demo takes it as a second argument:
@@ -143,7 +143,7 @@ The proofs run from each folder's entries and each file's bytes to the report th
 - The report has exactly each trace's problems, under its name: its violations and any rejection, or that it has no events, and then any change, or else why it couldn't be read. It also has one finding for each subfolder that couldn't be listed. They're sorted by path.
 - The call fails only if the handle is refused, there's no trace and nothing to report, the search as a whole fails, or a read is interrupted.
 - If there are no findings, every trace that was found was read, had an event and was replayed to its end, and no subfolder that's still there failed to be listed. After its read, each one also had the identity, size and time that every listing of it had seen.
-- A trace is only said to have changed if two of those looks at it differed.
+- A trace is only said to have changed if two of those looks at it differed, or it's a link that had no bytes behind it and then had some.
 
 **A line** (event.stet, against the definitions in syntax.stet). One that has a zero byte or isn't UTF-8 is malformed. Otherwise it's skipped exactly when it's blank or a comment. Any other line is read as the event that it spells, with its numbers and its timeout's name in full, and is malformed exactly when it spells none.
 

@@ -3,7 +3,14 @@ import grants
 import io
 
 // `stat` is how the trace looked to one listing, and `has_changed` says that the other disagreed.
-pub data Trace { path: Text, stat: io.Stat, has_changed: Bool = false }
+// A link's `stat` says nothing of its file, which is watched under its own name if it's a trace.
+// If it's missing or empty it may not be, so that's noted in `was_empty_link`.
+pub data Trace {
+  path: Text,
+  stat: io.Stat,
+  has_changed: Bool = false,
+  was_empty_link: Bool = false,
+}
 
 // Both have paths inside the top folder, which is itself ".". An entry that can't be looked up may
 // be a subfolder, so it's among the `unlisted`.
@@ -31,6 +38,14 @@ pub fn list_files(folder: grants.Readable) -> Listing fails io.Error {
         and if trace.has_changed {
           any walk_files returned seen { saw_otherwise(seen.traces, trace) }
         }
+    }
+  }
+
+  claim if succeeds {
+    every trace in result.traces {
+      if trace.was_empty_link {
+        any walk_files returned seen { saw_empty_link(seen.traces, trace) }
+      }
     }
   }
 
@@ -79,24 +94,13 @@ fn merge(sightings: [Trace]) -> List<Trace> {
 
     if edit traces.last() is some(last) and last.path == sighting.path {
       if last.stat != sighting.stat { last.has_changed = true }
+      if sighting.was_empty_link { last.was_empty_link = true }
     } else {
-      traces.push(Trace { path: sighting.path, stat: sighting.stat })
+      traces.push(Trace { ..sighting, has_changed: false })
     }
   }
 
   traces
-}
-
-// A link to a folder is left out, since that folder's traces are found under their own paths.
-fn Listing.add_traces(edit self, folder: grants.Readable, found: [Trace]) {
-  claim identical(@unlisted, old @unlisted)
-  claim @has_added(old @traces, found)
-
-  for done, trace in found {
-    invariant @has_added(old @traces, found[..done])
-
-    if not is_link_to_folder(folder, trace) { @traces.push(trace) }
-  }
 }
 
 fn Listing.add_unlisted(edit self, more: Map<Text, io.Error>) {
@@ -124,6 +128,9 @@ fn Listing.settle_lookups(edit self) {
 fn walk_files(folder: grants.Readable) -> Listing fails io.Error {
   claim fails == (list_folder(path: ".") failed _ or fail_if_interrupted failed _)
   claim if succeeds { result.has_what_was_listed() }
+  claim before follow(_, file) {
+    any list_folder returned contents { contents.traces.has(file) }
+  }
 
   // The harm: no folder is passed over, whatever its name or depth.
   claim list_folder(path: ".") called
@@ -142,7 +149,7 @@ fn walk_files(folder: grants.Readable) -> Listing fails io.Error {
       continue
     }
 
-    listing.add_traces(folder, contents.traces)
+    listing.traces.extend(follow_each(folder, contents.traces))
     listing.add_unlisted(contents.unknown)
     waiting.extend(contents.subfolders)
   }
@@ -215,32 +222,67 @@ fn is_trace(entry: io.Entry) -> Bool {
   entry.stat.kind != :folder and not is_placeholder
 }
 
-// The handle only follows a link that stays inside it. Listing the link would tell too, but would
-// take as long as its folder is large.
-fn is_link_to_folder(folder: grants.Readable, trace: Trace) -> Bool {
-  claim result
-    == (trace.stat.kind is :link and any grants.Readable.read_bytes_at(_, name) failed e {
-      name == trace.path and e.reason is :is_folder
-    })
+fn follow_each(folder: grants.Readable, found: [Trace]) -> List<Trace> {
+  claim every file in found { follow(_, file) called }
+  claim before follow(_, file) { found.has(file) }
+  claim has_just_what_was_followed(result)
 
-  if trace.stat.kind is not :link { return false }
-  _ = folder.read_bytes_at(trace.path, 0, 1) catch e { return e.reason is :is_folder }
-  false
+  var traces = List<Trace>()
+  for done, file in found {
+    invariant every earlier in found[..done] { follow(_, earlier) called }
+    invariant has_just_what_was_followed(traces)
+
+    if follow(folder, file) is some(trace) { traces.push(trace) }
+  }
+
+  traces
+}
+
+// Returns none for a link to a folder, whose traces are found under their own paths. The handle
+// only follows a link that stays inside it.
+fn follow(folder: grants.Readable, file: Trace) -> Trace? {
+  claim grants.Readable.read_bytes_at.calls.size == if file.stat.kind is :link { 1 } else { 0 }
+  claim before grants.Readable.read_bytes_at(_, name, at, size) {
+    name == file.path and at == 0 and size > 0
+  }
+
+  claim (result is none) == grants.Readable.read_bytes_at failed io.Error { reason: :is_folder, .. }
+  claim if result is some(trace) {
+    trace == Trace { ..file, was_empty_link: trace.was_empty_link }
+      and trace.was_empty_link
+        == (file.was_empty_link and file.stat.kind is not :link
+          or grants.Readable.read_bytes_at returned []
+          or grants.Readable.read_bytes_at failed io.Error { reason: :missing, .. })
+  }
+
+  if file.stat.kind is not :link { return file }
+
+  // Listing the link would tell a folder too, but would take as long as that folder is large.
+  was_empty_link = folder.read_bytes_at(file.path, 0, 1).is_empty() catch e {
+    if e.reason is :is_folder { return none }
+    e.reason is :missing
+  }
+
+  Trace { ..file, was_empty_link }
 }
 
 fn join(path: Str, name: Str) -> Text {
   if path == "." { name } else { "{path}/{name}" }
 }
 
-// Whether the trace's path still has the file that was listed, with the same size and time.
-pub fn is_as_listed(folder: grants.Readable, trace: Trace) -> Bool fails io.Error {
+// Whether a trace that has just been read is still the file that was listed, with the same size and
+// time.
+pub fn is_as_listed(folder: grants.Readable, trace: Trace, contents: [u8]) -> Bool fails io.Error {
   claim fails == grants.Readable.stat failed _
   claim if succeeds {
     result
-      == (not trace.has_changed and grants.Readable.stat(_, trace.path) returned some(trace.stat))
+      == (not trace.has_changed
+        and (contents.is_empty() or not trace.was_empty_link)
+        and grants.Readable.stat(_, trace.path) returned some(trace.stat))
   }
 
-  not trace.has_changed and folder.stat(trace.path) == trace.stat
+  if trace.has_changed or trace.was_empty_link and not contents.is_empty() { return false }
+  folder.stat(trace.path) == trace.stat
 }
 
 // A handle that allows only certain names denies any other, even one that no file can have. One on
@@ -292,19 +334,27 @@ spec fn is_merged(traces: [Trace], sightings: [Trace]) -> Bool {
   (every at in 1..traces.size { traces[at - 1].path < traces[at].path })
     and (every sighting in sightings { stands_for(traces, sighting) })
     and every trace in traces {
-      saw(sightings, trace) and if trace.has_changed { saw_otherwise(sightings, trace) }
+      saw(sightings, trace)
+        and (if trace.has_changed { saw_otherwise(sightings, trace) })
+        and if trace.was_empty_link { saw_empty_link(sightings, trace) }
     }
 }
 
 // One of the traces has the sighting's path, and either looked the same or is marked as changed.
 spec fn stands_for(traces: [Trace], sighting: Trace) -> Bool {
   any trace in traces {
-    trace.path == sighting.path and (trace.stat == sighting.stat or trace.has_changed)
+    trace.path == sighting.path
+      and (trace.stat == sighting.stat or trace.has_changed)
+      and (trace.was_empty_link or not sighting.was_empty_link)
   }
 }
 
 spec fn saw(sightings: [Trace], trace: Trace) -> Bool {
   any sighting in sightings { sighting.path == trace.path and sighting.stat == trace.stat }
+}
+
+spec fn saw_empty_link(sightings: [Trace], trace: Trace) -> Bool {
+  any sighting in sightings { sighting.path == trace.path and sighting.was_empty_link }
 }
 
 spec fn saw_otherwise(sightings: [Trace], trace: Trace) -> Bool {
@@ -314,14 +364,10 @@ spec fn saw_otherwise(sightings: [Trace], trace: Trace) -> Bool {
 // It has exactly the traces that were seen, and the subfolders that failed, unless they'd gone.
 spec fn Listing.has_what_was_listed(self) -> Bool {
   (after list_folder returned contents {
-    (every file in contents.traces {
-      @traces.has(file) or is_link_to_folder(_, file) returned true
-    }) and every path, _ in contents.unknown { @unlisted.has(path) }
+    (every file in contents.traces { follow(_, file) called })
+      and every path, _ in contents.unknown { @unlisted.has(path) }
   })
-    and (every file in @traces {
-      is_link_to_folder(_, file) returned false
-        and any list_folder returned contents { contents.traces.has(file) }
-    })
+    and has_just_what_was_followed(@traces)
     and (after list_folder(_, path) failed _ {
       @unlisted.has(path) or is_gone(path: path) returned true
     })
@@ -331,14 +377,10 @@ spec fn Listing.has_what_was_listed(self) -> Bool {
     }
 }
 
-spec fn Listing.has_added(self, earlier: [Trace], found: [Trace]) -> Bool {
-  (every trace in earlier { @traces.has(trace) })
-    and (every trace in found {
-      @traces.has(trace) or is_link_to_folder(_, trace) returned true
-    })
-    and every trace in @traces {
-      earlier.has(trace) or found.has(trace) and is_link_to_folder(_, trace) returned false
-    }
+spec fn has_just_what_was_followed(traces: [Trace]) -> Bool {
+  (every follow returned kept {
+    if kept is some(trace) { traces.has(trace) }
+  }) and every trace in traces { follow returned some(trace) }
 }
 
 spec fn has_tried_each_subfolder(still_waiting: [Text]) -> Bool {

@@ -206,6 +206,7 @@ fn check_file(
     name == trace.path and max_bytes == max_trace_bytes
   }
 
+  claim before is_as_listed(_, _, contents) { grants.Readable.read returned contents }
   claim after grants.Readable.read(_, name) returned contents {
     problems = check_contents(contents, max_violations)
     name == trace.path
@@ -238,7 +239,7 @@ fn check_file(
   }
 
   // This comes before the replay, so that a change after the read isn't held against the trace.
-  is_unchanged = is_as_listed(folder, trace) catch e {
+  is_unchanged = is_as_listed(folder, trace, contents) catch e {
     // The trace may or may not have changed, so it isn't said to have, but it can't pass.
     listing.fail_if_interrupted(folder, e)
     found = check_contents(contents, max_violations)
@@ -260,6 +261,9 @@ fn check_contents(contents: [u8], max_violations: Size?) -> List<Problem> {
 
   // Nor is one in which a crash may have zeroed some events.
   claim if contents.has(0) { not result.is_empty() }
+
+  // Contents alone can't show a change.
+  claim not result.has(:changed)
 
   // Whether it's clean doesn't depend on the limit.
   claim if parsed.bad_line is none and not parsed.trace.events.is_empty() {

@@ -637,6 +637,13 @@ test "a link has changed if it's moved, or if it led to no bytes and now does" {
   expect check_while(changes).printed() == [run_changed]
 }
 
+test "whatever the disk does, nothing in an untouched folder is said to have changed" {
+  for (file, text) in [("a", good), ("runs/b", late), (".keep", "")] { put(file, text) }
+  for at, to in ["a", "runs", "runs/b", ".keep", "gone"] { make_all([:link("link-{at}", to)]) }
+  report = simulate(() => check()) catch io.Error(_) { return }
+  expect report.findings.all(finding => finding.problem is not :changed)
+}
+
 test "a trace that can't be looked up after it's read doesn't pass, and isn't said to have changed" {
   put("a", good)
   put("b", late)
