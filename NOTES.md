@@ -1,13 +1,6 @@
 # Notes
 
 ## Open questions about the spec
-**May a limit on violations hide a double firing or a lost timeout?** The ticket that added the limit replaces every violation past it with a count. But SPEC.md and rules 2, 3, 8 and 12 say that some things are always reported, the ticket doesn't name those rules, and a count doesn't say that any of them happened. So the rules win, and these are listed even past the limit:
-- a timeout's second firing, but not its later ones
-- a timeout that never fired, or was still waiting, if the trace reached the tick on which it was due
-- the first firing of a name that hasn't been armed, since by that line it has fired more often than it was armed
-
-So a run that loses a million timeouts, or fires each of them twice, still gives a million findings. If a count is enough for those too, the four rules need to say so.
-
 **May a link to a locked subfolder be a finding?** A link to a folder inside should give none. But if you may not read that folder, the handle says "access is denied", just as it does for a link that leads outside. So such a link is still an unreadable trace. The subfolder is a finding itself, so the report couldn't have been clean.
 
 ## Rules that must always hold
@@ -44,18 +37,17 @@ Rules 1 to 4 and 11 to 13 are about a trace that can be read and isn't rejected.
 - A timeout that never fired, or was still waiting, is reported with the line and tick of its last update that took effect, or else of its arming.
 - A violation that's listed whatever the limit still uses up one of the first K places, if it falls in them. Above a bad line, a timeout that was still waiting is listed past the limit if it was due on or before the last good tick.
 - A file of over 1 GiB is reported as unreadable, unless the caller gives another `max_trace_bytes`.
-- Completions aren't matched with submissions. One with no submission still counts, and so does each of several for one submission.
+- Completions aren't matched with submissions. One with no submission still counts.
 - A timeout's firing, cancel or update isn't a completion for other timeouts.
 - A cancel does nothing if its timeout hasn't been armed, and it doesn't excuse a firing above it.
 - If a timeout fires early and the trace ends before its Nth completion, the due tick that's reported is T after its last update that took effect, or else after its arming.
 - A line ends with LF or CR LF. A comment with a CR in the middle is malformed, since it could hide events.
-- A line that a crash cut short is taken as it stands if it's still well formed, as `6 fire a` is when it was to be `6 fire ab`.
 - A hidden link or pipe is treated like any other, and an empty file that's only in a hidden folder is a trace. Whether a hidden file is empty is judged when it's listed.
 - The folder is listed twice before any trace is read, and a file in either listing is a trace. So one that's renamed meanwhile is replayed, or is reported as missing under its old name, or both. One that's added later, or renamed during both listings, may be missed.
 - A trace has changed if the two listings disagree about it, even if it's then put back. So has one that's removed or renamed while it's being read.
 - If a trace was read but then can't be looked up, it isn't said to have changed. It's reported as unreadable, unless it has other findings.
 - A subfolder that fails in either listing is a finding, and any traces that the other listing saw in it are checked too. One that has gone by the time it's listed isn't a finding.
 - An entry that can't even be looked up, such as a dead mount, may be a subfolder, so it's reported as unreadable and isn't counted, unless the other listing saw a trace there.
-- A link to a file is followed if it stays inside the folder all the way. A link that leads outside or to nothing, and a pipe or a device, is reported as unreadable. Whether a link leads to a folder is judged when it's listed.
+- A link to a file is followed if it stays inside the folder all the way. A link that leads outside or to nothing, and a pipe or a device, is reported as unreadable. Whether a link leads to a folder is judged when it's listed, and it's a trace if either listing couldn't tell that it does.
 - If the caller's task is canceled or runs out of time before the last trace has been read, the call fails, and doesn't return part of a report.
 - In a printed finding, a control character in a name is replaced by U+FFFD.

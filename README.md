@@ -46,7 +46,7 @@ To try it, build the demo and run it on the sample traces:
     server.trace:7: timeout slot-1 was still waiting when its name was armed again at line 8
     6 findings in 4 traces
 
-One trace is held in memory at a time. One of 8 million lines (250 MB) took about 2 seconds and 1 GB. So that a stray core dump can't use up your memory, a file of over 1 GiB is reported as unreadable. To change that limit, write `check_folder(folder, max_trace_bytes: 4 << 30)`. A file within the limit can still be too much for a small machine, and then your program ends.
+One trace is held in memory at a time. One of 8 million lines (250 MB) took about 2 seconds and 1 GB. So that a stray core dump can't use up your memory, a file of over 1 GiB is reported as unreadable. To change that limit, write `check_folder(folder, max_trace_bytes: 4 << 30)`. A file within the limit can still be too much for a small machine (see Limits).
 
 ### Traces that change during the check
 A trace must be the same file, unchanged, from when the check first sees it until it has been read. If it's rotated, overwritten or appended to, or a folder or link above it is swapped, you get the findings for what was read, and then `run: trace changed during the check`. One that has gone, or can't be read, is just reported as unreadable.
@@ -70,7 +70,7 @@ One bad run can have a million violations. To list just the first few of each tr
     server.trace: 1 violation not listed
     6 findings in 4 traces
 
-As that shows, **some violations are listed even past the limit,** since they must always be reported:
+As that shows, **some violations are listed even past the limit,** since they must always be reported, even if that's slower:
 - a timeout's second firing, but not its later ones
 - a timeout that never fired or was still waiting, if the trace reached the tick on which it was due
 - the first firing of each name that hasn't been armed
@@ -133,14 +133,20 @@ NOTES.md says how ties are settled.
 
 A rejected trace first gets the violations that the lines above its first bad line give as a trace of their own. Nothing on or below that line counts. The rest of the last good event's tick may have been lost, so two faults are left out: a `:never_fired` that was due on that very tick, and a `:fired_early` on that very tick. A `:still_waiting` never is.
 
+## Limits
+- **A crash that leaves a well-formed last line isn't noticed.** The trace is taken to end there. If `6 fire t12` is cut to `6 fire t1`, it counts as a firing of `t1`.
+- **A completion that's recorded twice counts twice,** so it can hide an early firing.
+- **A firing must be recorded above its name's next arming,** even on the same tick. Below it, it belongs to the new timeout, and both are blamed.
+- **A trace can need 17 times its size in memory, and all findings are held until the end.** No setting bounds the memory for a whole folder, and running out ends your program.
+
 ## What's proved
 The proofs run from each folder's entries and each file's bytes to the report that you get. They take Stet's own library as given, including how it lists a folder and splits text into lines and words. They're about what a trace records: each firing counts as that of the latest arming of its name, so a stale one can pass for a good one (above).
 
 **Finding the traces** (listing.stet). Every subfolder that's seen is searched, whatever its name or depth, unless it has gone or is reported as unreadable. An entry that can't be looked up is reported too. Every other entry is a trace, except an empty hidden file, or a link that the handle follows to a folder.
 
 **The report** (ringreplay.stet).
-- Every trace that's found is read once, whole, with your `max_trace_bytes` as the limit.
-- The report has exactly each trace's problems, under its name: its violations and any rejection, or that it has no events, and then any change, or else why it couldn't be read. It also has one finding for each subfolder that couldn't be listed. They're sorted by path.
+- Every trace that's found is read once, whole, with your `max_trace_bytes` as the limit. The listings also try each link, to see where it leads.
+- The report has exactly each trace's problems, under its name: its violations and any rejection, or that it has no events, and then any change, or else why it couldn't be read. One that would pass, but can't be looked up after its read, is unreadable too. The report also has one finding for each subfolder that couldn't be listed. They're sorted by path.
 - The call fails only if the handle is refused, there's no trace and nothing to report, the search as a whole fails, or a read is interrupted.
 - If there are no findings, every trace that was found was read, had an event and was replayed to its end, and no subfolder that's still there failed to be listed. After its read, each one also had the identity, size and time that every listing of it had seen.
 - A trace is only said to have changed if two of those looks at it differed, or it's a link that had no bytes behind it and then had some.
@@ -177,7 +183,9 @@ In the lines above a bad one:
 **The rest.** A printed finding begins with its file's name, and has no ASCII control character, so it's always one line. No index or sum in the package's own code can go out of range, and the compiler checks that the package can only read files.
 
 ## What's only tested
-- That a trace which is renamed during the listing is still found, that a handle on certain names is told from one on a whole folder, and that a path is put together rightly from its names.
+- That a trace which is renamed during the listing is still found, and that a path is put together rightly from its names.
+- That a handle on certain names is told from one on a whole folder. Stet has no call for that, so it goes by how the handle refuses a name of 5,000 zero bytes. One that's made to allow that very name isn't refused.
+- What a failure of the call says.
 - That a trace which is rotated, overwritten or appended to does look different, and that an untouched one doesn't.
 - That a locked subfolder is reported under its own path and doesn't fail the listing as a whole, and what happens to links, pipes and failing disks. Stet's `grants` keeps reads inside the folder, by a check at run time.
 - That a deadline which passes during a read or a listing fails the call, and isn't blamed on a trace or a subfolder.

@@ -82,11 +82,13 @@ Finding is Shown {
 // A typical trace takes four times its size in memory, so this needs about 4 GiB.
 pub const default_max_trace_bytes: Size = 1 << 30
 
-// Replays every file in the folder and below it, except an empty hidden one such as .gitkeep. One
-// that's larger than `max_trace_bytes` is reported as unreadable, since running out of memory would
-// end the caller's program. So is a subfolder that can't be listed. Fails with an io.Error if the
-// top folder can't be listed, or the task is canceled or out of time. A handle that allows only
-// certain names is refused.
+// Replays every file in the folder and below it, except an empty hidden one such as .gitkeep, or a
+// link to a folder inside. One that's larger than `max_trace_bytes` is reported as unreadable,
+// since running out of memory would end the caller's program. So is a subfolder that can't be
+// listed. A trace that changes before it has been read is a finding too.
+//
+// Fails with an io.Error if the top folder can't be listed, or the task is canceled or out of time.
+// A handle that allows only certain names is refused.
 //
 // With `max_violations`, each trace lists that many and counts the rest. But even past that, it
 // lists a timeout that fired twice, one that never fired although its deadline passed, and a name
