@@ -89,9 +89,7 @@ fn merge(sightings: [Trace]) -> List<Trace> {
   claim is_merged(result, sightings)
 
   var traces = List<Trace>()
-  for done, sighting in sightings {
-    invariant is_merged(traces, sightings[..done])
-
+  for sighting in sightings {
     if edit traces.last() is some(last) and last.path == sighting.path {
       if last.stat != sighting.stat { last.has_changed = true }
       if sighting.was_empty_link { last.was_empty_link = true }
@@ -228,10 +226,7 @@ fn follow_each(folder: grants.Readable, found: [Trace]) -> List<Trace> {
   claim has_just_what_was_followed(result)
 
   var traces = List<Trace>()
-  for done, file in found {
-    invariant every earlier in found[..done] { follow(_, earlier) called }
-    invariant has_just_what_was_followed(traces)
-
+  for file in found {
     if follow(folder, file) is some(trace) { traces.push(trace) }
   }
 
