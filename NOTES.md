@@ -15,7 +15,7 @@ Rules 1 to 4 and 11 to 13 are about a trace that can be read and isn't rejected.
 7. My traces are only read, and nothing outside their folder is.
 8. A timeout that fires twice above a trace's first bad line is always reported, and so is one that was due before the last good tick, never fired and wasn't canceled in time.
 9. No timeout is blamed for what the lost rest of the last good tick could have put right.
-10. A report with no findings means that every trace that the check saw, in the folder and below it, had an event and was replayed to its end as it was when seen.
+10. A report with no findings means that every trace that the check saw, in the folder and below it, had an event and was replayed to its end as it was when seen. README.md says which changes can't be noticed.
 11. In a trace with no findings, every arming fired exactly once, on its due tick, or was canceled in time and never fired, or is the last of its name and isn't yet due when the trace ends.
 12. A name that fires more often than it's armed is always reported, however often it's updated.
 13. An update that comes too late never excuses a late or missing firing.

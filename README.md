@@ -58,6 +58,8 @@ The check compares the file's identity, size and time of last change, as they we
 - Any change to a trace after it has been read, and a trace that's added after the listing.
 - For a link to a file, a change to that file, or to another link on the way to it. The file is still checked under its own name, and a change before it's read there is reported there. A link that led to nothing or to an empty file is said to have changed if it then has something to read.
 
+This also relies on the disk to give an untouched file the same identity and time whenever it's asked, which a few network and FUSE mounts don't.
+
 ### Limiting the violations that are listed
 One bad run can have a million violations. To list just the first few of each trace and count the rest, write `check_folder(folder, max_violations: 10)`. The limit may be 0, and by default there's none. The demo takes it as a second argument:
 
@@ -136,7 +138,7 @@ A rejected trace first gets the violations that the lines above its first bad li
 ## Limits
 - **A crash that leaves a well-formed last line isn't noticed.** The trace is taken to end there. If `6 fire t12` is cut to `6 fire t1`, it counts as a firing of `t1`.
 - **A completion that's recorded twice counts twice,** so it can hide an early firing.
-- **A firing must be recorded above its name's next arming,** even on the same tick. Below it, it belongs to the new timeout, and both are blamed.
+- **A firing must be recorded above its name's next arming,** even on the same tick. Below it, it belongs to the new timeout, so good timeouts get blamed.
 - **A trace can need 17 times its size in memory, and all findings are held until the end.** No setting bounds the memory for a whole folder, and running out ends your program.
 
 ## What's proved
