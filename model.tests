@@ -14,6 +14,26 @@ pub type Step =
   | cancel(Name)
   | fire(Name)
 
+// One of each kind of step that can change what becomes of the timeout `a`.
+pub const steps_for_a: List<Step> = [
+  :wait(1),
+  :complete,
+  :cancel(:a),
+  :fire(:a),
+  :arm(:a, 1, 1),
+  :update(:a, 1, 2),
+]
+
+// Every way to take `length` steps, each of which is one of the `choices`.
+pub fn every_series(choices: [Step], length: Size) -> List<List<Step>> {
+  List.filled_by(choices.size.pow(length), code => {
+    List.filled_by(length, place => choices[code / choices.size.pow(place) % choices.size])
+  })
+}
+
+expect every_series([:submit, :complete], 2)
+  == [[:submit, :submit], [:complete, :submit], [:submit, :complete], [:complete, :complete]]
+
 pub data ModelTimeout {
   name: Name,
   set_line: Int,  // where its countdown last began

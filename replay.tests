@@ -218,17 +218,8 @@ test "generated traces of one busy name agree with a ring that's run forward" (s
 }
 
 test "every five steps after an arming agree with a ring that's run forward" {
-  choices: List<Step> = [
-    :wait(1),
-    :complete,
-    :cancel(:a),
-    :fire(:a),
-    :arm(:a, 1, 1),
-    :update(:a, 1, 2),
-  ]
   arming = Step.arm(:a, each(0..=2), each(0..=2))
-  for code in 0..choices.size.pow(5) {
-    later = List.filled_by(5, place => choices[code / choices.size.pow(place) % choices.size])
+  for later in model.every_series(model.steps_for_a, 5) {
     expect_same_as_model([Step.complete, arming] + later)
   }
 }

@@ -105,17 +105,8 @@ test "generated traces with a bad line agree with a ring that's cut short" (step
 }
 
 test "every four steps between an arming and a bad line agree with a ring that's cut short" {
-  choices: List<Step> = [
-    :wait(1),
-    :complete,
-    :cancel(:a),
-    :fire(:a),
-    :arm(:a, 1, 1),
-    :update(:a, 1, 2),
-  ]
   arming = Step.arm(:a, each(0..=2), each(0..=2))
-  for code in 0..choices.size.pow(4) {
-    later = List.filled_by(4, place => choices[code / choices.size.pow(place) % choices.size])
+  for later in model.every_series(model.steps_for_a, 4) {
     expect_same_as_model_above([arming] + later, "oops", :malformed)
   }
 }
@@ -146,8 +137,7 @@ test "every three steps after a name is armed again agree with a ring, whatever 
   choices: List<Step> = [:wait(1), :complete, :cancel(:a), :fire(:a), :fire(:b), :arm(:a, 1, 1)]
   start: List<Step> = [:complete, :arm(:a, each(0..=2), each(0..=2)), :arm(:a, 0, 1)]
   is_cut_short = each(false, true)
-  for code in 0..choices.size.pow(3) {
-    later = List.filled_by(3, place => choices[code / choices.size.pow(place) % choices.size])
+  for later in model.every_series(choices, 3) {
     expect_same_as_model_with_every_limit(start + later, is_cut_short)
   }
 }
