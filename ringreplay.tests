@@ -2,37 +2,12 @@ import file_details
 import system { FakeDisk }
 import tasks
 import ./model { Step }
+import ./tests/fake_folder { Lock, check, lock, messages, messages_for, put }
+import ./tests/samples {
+  fired_twice, five_ticks, good, late, late_in, malformed_at, second_firing, unreadable,
+}
 
 with Fs, Disk, FileInfo, FileControl = FakeDisk.new()
-
-const good = """
-  # It has every kind of event.
-  0 timeout flush completions=1 ticks=10
-  0 timeout idle completions=0 ticks=5
-  1 submit read-1
-  1 update idle completions=0 ticks=9
-  2 cancel idle
-  3 complete read-1
-  3 fire flush
-  20 tick
-  """
-
-const late = "0 timeout a completions=0 ticks=5\n6 fire a\n"
-
-fn late_in(file: Str) -> Finding {
-  violation = Violation { line: 2, tick: 6, timeout: "a", fault: :fired_late(5) }
-  Finding { file, problem: :violation(violation) }
-}
-
-fn unreadable(file: Str, reason: system.FsError) -> Finding {
-  Finding { file, problem: :unreadable(io.Error { path: file, reason }) }
-}
-
-fn put(file: Str, contents: [u8]) { Fs.files[file] = copy contents }
-
-fn check(limit: Size? = none) -> Report {
-  check_folder(grants.fake_folder().readable, max_violations: limit)
-}
 
 test "a folder of good traces has no findings" {
   put("a.trace", good)
@@ -56,7 +31,7 @@ test "a bad trace in a subfolder isn't hidden by a good one above" {
   put("good", "0 tick")
   put("archive/run", "0 fire x")
   expect check().trace_count == 2
-  expect messages() == ["archive/run:1: timeout x fired on tick 0, but hadn't been armed"]
+  expect messages(check()) == ["archive/run:1: timeout x fired on tick 0, but hadn't been armed"]
 }
 
 // Generated texts lean toward the strings in the code, so this tries any name that it singles out.
@@ -158,7 +133,7 @@ test "wherever a crash cuts the trace below a double firing, that's reported" {
   rest = "# café ☕\r\n7 timeout é completions=1 ticks=10\n8 complete 😀\n8 fire é\n12 tick\n"
   for size in 0..=rest.size {
     put("run", concat(["\u{feff}", fired_twice, rest.bytes[..size]]))
-    expect messages().has(second_firing)
+    expect messages(check()).has(second_firing)
   }
 }
 
@@ -168,7 +143,7 @@ test "whichever stretch of a trace is zeroed, it's rejected at the line where th
     line = text.bytes[..start].count(byte => byte == '\n') + 1
     for end in start + 1..=text.size {
       put("run", concat([text.bytes[..start], "\0".repeat(end - start), text.bytes[end..]]))
-      expect messages() == [malformed_at(line)]
+      expect messages(check()) == [malformed_at(line)]
     }
   }
 }
@@ -187,25 +162,11 @@ test "a file that's denied is a finding, and doesn't hide the others" {
   expect check().findings == [unreadable("a", :denied), late_in("b")]
 }
 
-// A folder may be shut altogether, or give just its names, or fail even its own lookup, as a dead
-// mount does.
-type Lock = shut | names_only | no_lookup
-
-fn lock(folder: Str, how: Lock) {
-  here: Path = "."
-  path = here.inside(folder) else panic("the tests' names are valid")
-  match how {
-    :shut => file_details.chmod(path, 0)
-    :names_only => file_details.chmod(path, 0o400)
-    :no_lookup => Fs.denied.push(folder)
-  }
-}
-
 test "a subfolder that can't be listed is a finding, and doesn't hide the others" {
   for file in ["a", "lost+found/b", "z"] { put(file, "0 fire x") }
   lock("lost+found", each(Lock.all))
   expect check().trace_count == 2
-  expect messages() == [
+  expect messages(check()) == [
     "a:1: timeout x fired on tick 0, but hadn't been armed",
     "lost+found: access is denied",
     "z:1: timeout x fired on tick 0, but hadn't been armed",
@@ -319,7 +280,8 @@ test "a folder's traces are checked once, under their own paths, though a link l
   put("run-7/t", fired_twice)
   file_details.make_symlink("run-7", "latest")
   expect check().trace_count == 2
-  expect messages() == ["run-7/t:3: timeout a fired on tick 6, but had already fired at line 2"]
+  expect messages(check())
+    == ["run-7/t:3: timeout a fired on tick 6, but had already fired at line 2"]
 }
 
 // Where a link is, inside traces/, and its way to a folder.
@@ -566,8 +528,6 @@ fn check_while(changes: List<Change>, folder: Path = ".", limit: Size? = none) -
   }
 }
 
-fn Report.printed(self) -> List<Text> { @findings.map(finding => "{finding}") }
-
 const run_changed = "run: trace changed during the check"
 
 test "a bad trace that's rotated or overwritten during the check doesn't pass" {
@@ -575,19 +535,19 @@ test "a bad trace that's rotated or overwritten during the check doesn't pass" {
   put("run", fired_twice)
   rotation: List<Change> = each([:move("run", "run.1")], [])
   report = check_while(rotation + [Change.write("run", "0 tick")])
-  expect report.trace_count == 2 and report.printed() == [run_changed]
+  expect report.trace_count == 2 and messages(report) == [run_changed]
 }
 
 test "a trace that's only renamed during the check is missing" {
   put("big", good)
   put("run", fired_twice)
-  expect check_while([:move("run", "run.1")]).printed() == ["run: no such file or folder"]
+  expect messages(check_while([:move("run", "run.1")])) == ["run: no such file or folder"]
 }
 
 test "a bad trace whose subfolder is rotated during the check doesn't pass" {
   put("big", good)
   put("current/t", fired_twice)
-  expect check_while([:move("current", "previous"), :write("current/t", "0 tick")]).printed()
+  expect messages(check_while([:move("current", "previous"), :write("current/t", "0 tick")]))
     == ["current/t: trace changed during the check"]
 }
 
@@ -595,7 +555,7 @@ test "a bad trace doesn't pass if the folder is a link that's moved during the c
   for file in ["run-7/big", "run-8/big", "run-8/run"] { put(file, "0 tick") }
   put("run-7/run", fired_twice)
   file_details.make_symlink("run-7", "latest")
-  expect check_while([:remove("latest"), :link("latest", to: "run-8")], "latest").printed()
+  expect messages(check_while([:remove("latest"), :link("latest", to: "run-8")], "latest"))
     == ["big: trace changed during the check", run_changed]
 }
 
@@ -611,7 +571,7 @@ test "what was read of a trace that changed comes first, and the change uses non
   )
 
   found_then_change: List<Text> = found + [run_changed]
-  expect check_while([:write("run", text)], limit: limit).printed() == found_then_change
+  expect messages(check_while([:write("run", text)], limit: limit)) == found_then_change
 }
 
 test "a link has changed if it's moved, or if it led to no bytes and now does" {
@@ -624,7 +584,7 @@ test "a link has changed if it's moved, or if it led to no bytes and now does" {
   )
 
   make_all([:link("run", to)])
-  expect check_while(changes).printed() == [run_changed]
+  expect messages(check_while(changes)) == [run_changed]
 }
 
 test "whatever the disk does, nothing in an untouched folder is said to have changed" {
@@ -655,7 +615,7 @@ test "a trace that's swapped between the two listings has changed, even if it's 
 
   top = grants.readable("traces").list(".")
   for listed in [top, swapped] { Fs.list_with_stat.answer_next(:ok(listed)) }
-  expect check_folder(grants.readable("traces")).printed()
+  expect messages(check_folder(grants.readable("traces")))
     == ["runs/t: trace changed during the check"]
 }
 
@@ -717,7 +677,7 @@ test "however and whenever a trace changes, it only passes if it was replayed as
   report = with Fs = edit disk { check_folder(grants.readable("traces")) }
 
   if not disk.seen.all(contents => disk.was_read.has(contents)) {
-    expect report.printed()
+    expect messages(report)
       == if disk.was_read.size == 2 {
         ["runs/t: trace changed during the check"]
       } else {
@@ -800,8 +760,6 @@ test "a subfolder that has gone by the time it's listed isn't a finding" {
   expect check() == Report { trace_count: 1, findings: [] }
 }
 
-fn messages(limit: Size? = none) -> List<Text> { check(limit).findings.map(finding => "{finding}") }
-
 test "each violation prints with its file and line" {
   text = """
     0 timeout early completions=0 ticks=5
@@ -817,7 +775,7 @@ test "each violation prints with its file and line" {
     """
 
   put("runs/a", text)
-  expect messages() == [
+  expect messages(check()) == [
     "runs/a:3: timeout lost never fired, but was due on tick 5",
     "runs/a:6: timeout early fired on tick 4, but wasn't due until tick 5",
     "runs/a:7: timeout early fired on tick 5, but had already fired at line 6",
@@ -827,13 +785,6 @@ test "each violation prints with its file and line" {
   ]
 }
 
-const fired_twice = "0 timeout a completions=0 ticks=5\n5 fire a\n6 fire a\n"
-const second_firing = "run:3: timeout a fired on tick 6, but had already fired at line 2"
-
-fn malformed_at(line: Int) -> Text {
-  "run:{line}: trace rejected: this line isn't a well-formed event"
-}
-
 test "a double firing above a bad line is reported, whatever the flaw" {
   (bad_line, rejection) = each(
     ("7 comp", malformed_at(4)),
@@ -841,24 +792,24 @@ test "a double firing above a bad line is reported, whatever the flaw" {
   )
 
   put("run", "{fired_twice}{bad_line}")
-  expect messages() == [second_firing, rejection]
+  expect messages(check()) == [second_firing, rejection]
 }
 
 test "a byte that isn't UTF-8 makes its line malformed, even in a comment" {
   put("run", concat([fired_twice, "# caf", [0xc3]]))
-  expect messages() == [second_firing, malformed_at(4)]
+  expect messages(check()) == [second_firing, malformed_at(4)]
 }
 
 test "a stretch that a crash zeroed is rejected, and gets no good timeout blamed" {
   put("run", "{five_ticks}\n5 fire a\n5 submit re{"\0".repeat(27)}ad-1\n")
-  expect messages() == [malformed_at(3)]
+  expect messages(check()) == [malformed_at(3)]
   put("run", "{five_ticks}\n5 fire a\0\0\0")
-  expect messages() == [malformed_at(2)]
+  expect messages(check()) == [malformed_at(2)]
 }
 
 test "a zero byte makes its line malformed, even in a comment" {
   put("run", "{fired_twice}# end\0")
-  expect messages() == [second_firing, malformed_at(4)]
+  expect messages(check()) == [second_firing, malformed_at(4)]
 }
 
 test "above a bad line, a lost timeout is reported only if it was due before the last good tick" {
@@ -871,25 +822,18 @@ test "above a bad line, a lost timeout is reported only if it was due before the
     """
 
   put("run", text)
-  expect messages() == ["run:1: timeout a never fired, but was due on tick 4", malformed_at(4)]
+  expect messages(check())
+    == ["run:1: timeout a never fired, but was due on tick 4", malformed_at(4)]
 }
 
 test "above a bad line, an early firing is reported only if it's before the last good tick" {
   early = "0 timeout a completions=1 ticks=10\n3 fire a\n"
   put("run", "{early}3 comp")
-  expect messages() == [malformed_at(3)]
+  expect messages(check()) == [malformed_at(3)]
   put("run", "{early}4 tick\n4 comp")
-  expect messages()
+  expect messages(check())
     == ["run:2: timeout a fired on tick 3, but wasn't due until tick 10", malformed_at(4)]
 }
-
-// Checks a trace whose lines are separated by " / ".
-fn messages_for(run: Str, limit: Size? = none) -> List<Text> {
-  put("run", run.replace(" / ", "\n"))
-  messages(limit)
-}
-
-const five_ticks = "0 timeout a completions=0 ticks=5"
 
 test "each arming of a name is a timeout of its own" {
   run = "{five_ticks} / 5 fire a / 5 timeout a completions=0 ticks=5 / 7 cancel a"
@@ -1001,7 +945,7 @@ test "each trace has the whole limit to itself" {
   for file in ["one", "two"] { put(file, three_late.replace(" / ", "\n")) }
   put("three", "")
   expect check(1).trace_count == 3
-  expect messages(1) == [
+  expect messages(check(1)) == [
     "one:4: timeout a fired on tick 6, but was due on tick 5",
     "one: 2 violations not listed",
     "three: trace has no events",
@@ -1105,7 +1049,7 @@ test "a trace with no events is a finding, and a .gitkeep isn't a trace" {
   }
 
   put(".gitkeep", "")
-  expect messages() == [
+  expect messages(check()) == [
     "a: trace has no events",
     "b: trace has no events",
     "d:1: trace rejected: this line isn't a well-formed event",
@@ -1119,13 +1063,13 @@ test "empty hidden files alone aren't a pass, and a hidden file with any byte is
   put("old/.keep", "")
   expect check() fails NoTraces {}
   put(".hidden", "\n")
-  expect messages() == [".hidden: trace has no events"]
+  expect messages(check()) == [".hidden: trace has no events"]
   expect check().trace_count == 1
 }
 
 test "blank lines and comments aren't events, however the comments end" {
   put("run", each("\u{feff}", " \r\n\n", "# run 7\u{2028}0 fire a\u{85}1 fire a\u{c}"))
-  expect messages() == ["run: trace has no events"]
+  expect messages(check()) == ["run: trace has no events"]
 }
 
 test "only a regular file of zero bytes whose own name begins with a dot isn't a trace" {
@@ -1142,7 +1086,7 @@ test "a trace that couldn't be checked prints with the reason" {
   put("b", "5 tock\n")
   put("d", [0xff])
   file_details.make_symlink("gone", "e")
-  expect messages() == [
+  expect messages(check()) == [
     "a:2: trace rejected: ticks go backwards, from 5 to 4",
     "b:1: trace rejected: this line isn't a well-formed event",
     "d:1: trace rejected: this line isn't a well-formed event",
@@ -1191,13 +1135,13 @@ test "an unreadable file prints its whole path, however long" {
   file = "{"d".repeat(200)}/".repeat(5) + "run-7"
   put(file, good)
   Fs.read.answer_next(:failed(:denied))
-  expect messages() == ["{file}: access is denied"]
+  expect messages(check()) == ["{file}: access is denied"]
 }
 
 test "a name can't put control characters in a message" {
   put("a\nb", "0 fire \u{1b}[2J\n")
   file_details.make_symlink("gone", "c\nd")
-  expect messages() == [
+  expect messages(check()) == [
     "a\u{fffd}b:1: timeout \u{fffd}[2J fired on tick 0, but hadn't been armed",
     "c\u{fffd}d: no such file or folder",
   ]
