@@ -2,6 +2,7 @@ import file_details
 import system { FakeDisk }
 import tasks
 import ./model { Step }
+import ./tests/changing_disk { Change, Plan, Point, check_while, check_with, make_all }
 import ./tests/fake_folder { Lock, check, lock, messages, messages_for, put }
 import ./tests/samples {
   fired_twice, five_ticks, good, late, late_in, malformed_at, second_firing, unreadable,
@@ -424,36 +425,15 @@ test "a file whose one lookup fails gets that reason, if the other listing misse
     == [unreadable("runs", :busy), unreadable("runs/a", :other)]
 }
 
-// A disk on which someone else renames a file or a folder, during one of the listings.
-type RenamingDisk { from: Text, to: Text, listings_before: Int }
-
-RenamingDisk is Fs {
-  fn list_with_stat(edit self, at: system.At) -> Fs.list_with_stat {
-    listed = Fs.list_with_stat(at)
-    @listings_before -= 1
-    if @listings_before != -1 { return listed }
-    grants.writable(".").rename(@from, @to) catch _ {
-      panic("the test renames something that's there")
-    }
-
-    // A real listing reads the names first, and leaves out one that has gone when it looks again.
-    :ok(entries) = listed else return listed
-    :ok(names_now) = Fs.list(at) else return listed
-    :ok(entries.filter(entry => names_now.has(entry.name)))
-  }
-
-  forward begin, read, write, list, stat_path, prefetch, mkdir, mkdir_above, rename, remove
-}
-
-fn check_while_renaming(from: Str, to: Str, listings_before: Int) -> Report {
-  with Fs = RenamingDisk { from, to, listings_before } { check_folder(grants.readable(".")) }
+fn check_while_renaming(from: Str, to: Str, listing: Int) -> Report {
+  check_with(Map.of_pairs([(Point.during_listing(listing), [Change.move(from, to)])]))
 }
 
 test "a trace or a subfolder that's renamed while it's being listed isn't passed over" {
   (from, to, below) = each(("b.tmp", "b", ""), ("run.tmp", "run", "/b"))
   put("a", good)
   put("{from}{below}", late)
-  expect check_while_renaming(from, to, 0)
+  expect check_while_renaming(from, to, listing: 1)
     == Report { trace_count: 2, findings: [late_in("{to}{below}")] }
 }
 
@@ -465,66 +445,13 @@ test "whatever is moved within the folder, and whenever, each trace is replayed 
 
   // Each trace fires a timeout that's named after it, and so is known wherever it ends up.
   for file in files { put(file, "0 fire {file}") }
-  findings = check_while_renaming(from, to, each(0..8)).findings
+  findings = check_while_renaming(from, to, listing: each(1..=8)).findings
   for file in files {
     replays = findings.count(finding => {
       finding.problem is :violation(violation) and violation.timeout == file
     })
 
     expect replays == 1 or replays == 0 and findings.has(unreadable(file, :missing))
-  }
-}
-
-// What someone else may do in the folder. A write is in place if the file is there.
-type Change = write(Text, Text) | move(Text, Text) | remove(Text) | link(Text, to: Text)
-
-fn Change.make(self) {
-  disk = grants.writable(".")
-  match self {
-    :write(file, text) => {
-      _ = tasks.sleep(1s)
-      Fs.write_file(file, text)
-    }
-    :move(from, to) => disk.rename(from, to)
-    :remove(file) => disk.remove(file)
-    :link(name, to) => file_details.make_symlink(path_of(to), path_of(name))
-  }
-}
-
-fn path_of(name: Str) -> Path { system.any_path(name) }
-
-// A disk on which someone else makes changes, just before one of the reads.
-type ChangingDisk { changes: List<Change>, reads_before: Int }
-
-ChangingDisk is Fs {
-  fn read(edit self, at: system.At, max_bytes: Int) -> Fs.read {
-    @reads_before -= 1
-    if @reads_before == -1 { make_all(@changes) }
-    Fs.read(at, max_bytes)
-  }
-
-  forward begin,
-    write,
-    list,
-    list_with_stat,
-    stat_path,
-    prefetch,
-    mkdir,
-    mkdir_above,
-    rename,
-    remove
-}
-
-fn make_all(changes: [Change]) {
-  for change in changes {
-    change.make() catch e { panic("the test's change failed: {e}") }
-  }
-}
-
-// The changes come after the listing, while the first trace is being read.
-fn check_while(changes: List<Change>, folder: Path = ".", limit: Size? = none) -> Report {
-  with Fs = ChangingDisk { changes, reads_before: 0 } {
-    check_folder(grants.readable(folder), max_violations: limit)
   }
 }
 
@@ -622,46 +549,55 @@ test "a trace that's swapped between the two listings has changed, even if it's 
 // Ways to change traces/runs/t. All but `grow` keep its size, and `rotate` keeps its time too.
 type Meddling = overwrite | grow | rotate | rotate_folder | remove
 
-// A disk on which someone may meddle before each listing, and before and after each read. It notes
-// what the trace held whenever a listing saw it, and what was read.
-type MeddledDisk {
-  plan: List<Meddling?>,
-  calls: Size = 0,
-  seen: List<List<u8>> = [],
-  was_read: List<List<u8>> = [],
-  was_touched_once_seen: Bool = false,
+const watched = "traces/runs/t"
+
+// Where someone may meddle, in a check of traces/a and traces/runs/t.
+const points: List<Point> = [
+  :before_listing(1),  // of traces
+  :before_listing(2),  // of traces/runs
+  :before_listing(3),  // of traces again
+  :before_listing(4),  // of traces/runs again
+  :before_read(1),
+  :after_read(1),
+  :before_read(2),
+  :after_read(2),
+]
+
+// Takes one meddling, or none, for each of those points, and sets out the spare files that they
+// need. Each one leaves the trace with text that it hasn't had before, until it's removed.
+fn prepare(meddlings: [Meddling?]) -> Plan {
+  var plan = Plan()
+  for at, point in points {
+    meddling = (meddlings.get(at) else none) else continue
+    (spare, text) = ("spare-{at}", "0 submit {(at + 1).zero_pad(3)}")
+    put("{spare}/t", text)
+    plan[point] = match meddling {
+      :overwrite => [:write(watched, text)]
+      :grow => [:append(watched, "\n0 tick")]
+      :rotate => [:move(watched, "{spare}/old"), :move("{spare}/t", watched)]
+      :rotate_folder => [:move("traces/runs", "old-{at}"), :move(spare, "traces/runs")]
+      :remove => [:remove(watched)]
+    }
+
+    if meddling is :remove { break }
+  }
+
+  plan
 }
 
-fn MeddledDisk.meddle(edit self) {
-  @calls += 1
-  meddling = (@plan.get(@calls - 1) else none) else return
-  if not Fs.files.has("traces/runs/t") { return }
-  if not @seen.is_empty() { @was_touched_once_seen = true }
+// A disk that notes what the trace held whenever a listing saw it, and what was read of any file.
+type WitnessDisk { seen: List<List<u8>> = [], was_read: List<List<u8>> = [] }
 
-  (trace, spare, text) = ("traces/runs/t", "spare-{@calls}", "0 submit {@calls.zero_pad(3)}")
-  put("{spare}/t", text)
-  make_all(match meddling {
-    :overwrite => [:write(trace, text)]
-    :grow => [:write(trace, Fs.files[trace].utf8_lossy() + "\n0 tick")]
-    :rotate => [:move(trace, "{spare}/old"), :move("{spare}/t", trace)]
-    :rotate_folder => [:move("traces/runs", "old-{@calls}"), :move(spare, "traces/runs")]
-    :remove => [:remove(trace)]
-  })
-}
-
-MeddledDisk is Fs {
+WitnessDisk is Fs {
   fn list_with_stat(edit self, at: system.At) -> Fs.list_with_stat {
-    @meddle()
     listed = Fs.list_with_stat(at)
-    if listed is :ok([entry]) and entry.name == "t" { @seen.push(Fs.files["traces/runs/t"]) }
+    if listed is :ok([entry]) and entry.name == "t" { @seen.push(Fs.files[watched]) }
     listed
   }
 
   fn read(edit self, at: system.At, max_bytes: Int) -> Fs.read {
-    @meddle()
     answer = Fs.read(at, max_bytes)
     if answer is :ok(contents) { @was_read.push(contents) }
-    @meddle()
     answer
   }
 
@@ -669,23 +605,25 @@ MeddledDisk is Fs {
 }
 
 test "however and whenever a trace changes, it only passes if it was replayed as it was seen" (
-  plan: List<Meddling?>,
+  meddlings: List<Meddling?>,
 ) {
   put("traces/a", "0 tick")
-  put("traces/runs/t", "0 submit 000")
-  var disk = MeddledDisk { plan }
-  report = with Fs = edit disk { check_folder(grants.readable("traces")) }
+  put(watched, "0 submit 000")
+  plan = prepare(meddlings)
+  var witness = WitnessDisk {}
+  report = with Fs = edit witness { check_with(plan, "traces") }
 
-  if not disk.seen.all(contents => disk.was_read.has(contents)) {
+  if not witness.seen.all(contents => witness.was_read.has(contents)) {
     expect messages(report)
-      == if disk.was_read.size == 2 {
+      == if witness.was_read.size == 2 {
         ["runs/t: trace changed during the check"]
       } else {
         ["runs/t: no such file or folder"]
       }
   }
 
-  if not disk.was_touched_once_seen { expect report.findings.is_empty() }
+  was_touched_once_seen = witness.seen.first() is some(first) and Fs.files.get(watched) != first
+  if not was_touched_once_seen { expect report.findings.is_empty() }
   expect report.findings.all(finding => finding.file == "runs/t")
 }
 
