@@ -406,8 +406,9 @@ test "whatever the disk does, a trace is judged rightly, or it or a folder above
 
 test "a trace whose lookup fails in just one listing isn't also called a subfolder" {
   put("a", late)
-  faults = "error(Fs.list_with_stat, 1, failed(other)), error(Fs.stat_path, 2, failed(other))"
-  expect simulate(replay: faults, () => check())
+  first_listing = "error(Fs.list_with_stat, 1, failed(other))"
+  lookup_of_a = "error(Fs.stat_path, 2, failed(other))"  // The first lookup is `can_enter`'s.
+  expect simulate(replay: "{first_listing}, {lookup_of_a}", () => check())
     == Report { trace_count: 1, findings: [late_in("a")] }
 }
 
@@ -420,7 +421,10 @@ test "a file that no listing can look up is reported once, with that reason, and
 
 test "a file whose one lookup fails gets that reason, if the other listing misses its folder" {
   put("runs/a", late)
-  faults = "error(Fs.list_with_stat, 2, failed(other)), error(Fs.stat_path, 2, failed(other)), lost_request(Fs.list_with_stat, 4)"
+  first_listing_of_runs = "error(Fs.list_with_stat, 2, failed(other))"
+  lookup_of_a = "error(Fs.stat_path, 2, failed(other))"  // The first lookup is `can_enter`'s.
+  second_listing_of_runs = "lost_request(Fs.list_with_stat, 4)"
+  faults = "{first_listing_of_runs}, {lookup_of_a}, {second_listing_of_runs}"
   expect simulate(replay: faults, () => check()).findings
     == [unreadable("runs", :busy), unreadable("runs/a", :other)]
 }
@@ -524,7 +528,9 @@ test "whatever the disk does, nothing in an untouched folder is said to have cha
 test "a trace that can't be looked up after it's read doesn't pass, and isn't said to have changed" {
   put("a", good)
   put("b", late)
-  faults = "error(Fs.stat_path, 1, failed(other)), error(Fs.stat_path, 2, failed(other))"
+  lookup_after_reading_a = "error(Fs.stat_path, 1, failed(other))"
+  lookup_after_reading_b = "error(Fs.stat_path, 2, failed(other))"
+  faults = "{lookup_after_reading_a}, {lookup_after_reading_b}"
   expect simulate(replay: faults, () => check()).findings == [unreadable("a", :other), late_in("b")]
 }
 
@@ -641,7 +647,8 @@ test "a cancel fails the call, and isn't blamed on a trace" {
 test "a deadline that passes during a read fails the call, even at the last trace" {
   put("a", late)
   folder = grants.readable(".")
-  expect simulate(replay: "lost_request(Fs.read, 1)", () => {
+  read_of_a = "lost_request(Fs.read, 1)"
+  expect simulate(replay: read_of_a, () => {
     tasks.limit_waits(1s, () => check_folder(folder))
   }) fails io.Error { reason: :canceled, .. }
 }
@@ -649,21 +656,23 @@ test "a deadline that passes during a read fails the call, even at the last trac
 test "a read that stalls while the caller has time left is a finding, and doesn't hide the others" {
   put("a", late)
   put("b", late)
-  report = simulate(replay: "lost_request(Fs.read, 1)", () => check())
+  read_of_a = "lost_request(Fs.read, 1)"
+  report = simulate(replay: read_of_a, () => check())
   expect report.findings == [unreadable("a", :busy), late_in("b")]
 }
 
-// Calls 1 and 3 list the top folder, and 2 and 4 the subfolder.
 test "a deadline that passes while a subfolder is listed fails the call, even at the very end" {
   put("nightly/a", late)
-  expect simulate(replay: "lost_request(Fs.list_with_stat, 4)", () => {
+  second_listing_of_nightly = "lost_request(Fs.list_with_stat, 4)"
+  expect simulate(replay: second_listing_of_nightly, () => {
     tasks.limit_waits(1s, () => check())
   }) fails io.Error { reason: :canceled, .. }
 }
 
 test "a subfolder that stalls while the caller has time left is a finding" {
   put("nightly/a", late)
-  report = simulate(replay: "lost_request(Fs.list_with_stat, 2)", () => check())
+  first_listing_of_nightly = "lost_request(Fs.list_with_stat, 2)"
+  report = simulate(replay: first_listing_of_nightly, () => check())
   expect report.findings == [unreadable("nightly", :busy), late_in("nightly/a")]
 }
 
