@@ -17,6 +17,9 @@ pub const good = """
 
 pub const five_ticks = "0 timeout a completions=0 ticks=5"
 
+// The largest tick, which is too large for an Int.
+pub const last_tick: u64 = 18_446_744_073_709_551_615
+
 pub const late = "{five_ticks}\n6 fire a\n"
 
 pub fn late_in(file: Str) -> Finding {
