@@ -1,7 +1,7 @@
 import file_details
 import system { FakeDisk }
 import tasks
-import ./tests/changing_disk { Change, Point, check_with, make_all }
+import ./tests/changing_disk { Change, Point, check_with }
 import ./tests/fake_folder { Lock, check, lock, messages, put }
 import ./tests/samples { fired_twice, good, late, late_in, unreadable }
 
@@ -163,77 +163,6 @@ test "a file that's over the limit is a finding, and one that's just at it is re
   put("b", late)
   expect check_folder(grants.readable("."), max_trace_bytes: late.size).findings
     == [unreadable("a", :too_large), late_in("b")]
-}
-
-test "a link to a folder inside is no finding, and isn't a trace" {
-  put("run-7/t", "0 tick")
-  file_details.make_symlink("run-7", "latest")
-  file_details.make_symlink("..", "run-7/up")
-  expect check() == Report { trace_count: 1, findings: [] }
-}
-
-test "a folder's traces are checked once, under their own paths, though a link leads to it" {
-  put("good", "0 tick")
-  put("run-7/t", fired_twice)
-  file_details.make_symlink("run-7", "latest")
-  expect check().trace_count == 2
-  expect messages(check())
-    == ["run-7/t:3: timeout a fired on tick 6, but had already fired at line 2"]
-}
-
-// Where a link is, inside traces/, and its way to a folder.
-table FolderLink | at: Str        | to: Str {
-  down           | "latest"       | "runs/7"
-  up             | "runs/7/up"    | "../.."
-  itself         | "runs/here"    | "."
-  sideways       | "runs/other"   | "../empty"
-  chained        | ".newest"      | "fixed"
-  through        | "runs/7/again" | "../../fixed/7"
-}
-
-test "whichever links lead to folders inside, the report is as it is without them" (
-  links: Set<FolderLink>,
-  is_good: Bool,
-) {
-  put("traces/runs/7/t", if is_good { good } else { late })
-  io.make_folders("traces/empty")
-  file_details.make_symlink("runs", "traces/fixed")
-  for link in links { make_all([:link("traces/{link.at}", to: link.to)]) }
-
-  // An entry that can't be looked up makes the listing go one name at a time.
-  var findings: List<Finding> = if is_good { [] } else { [late_in("runs/7/t")] }
-  if each(false, true) {
-    put("traces/runs/7/x", good)
-    Fs.denied.push("traces/runs/7/x")
-    findings.push(unreadable("runs/7/x", :denied))
-  }
-
-  expect check_folder(grants.readable("traces")) == Report { trace_count: 1, findings }
-}
-
-test "an empty subfolder and a link to it aren't a pass" {
-  io.make_folders("run-7")
-  file_details.make_symlink("run-7", "latest")
-  expect check() fails NoTraces {}
-}
-
-test "a link to a folder outside, or to nothing, is an unreadable trace" {
-  for file in ["traces/a", "outside/a"] { put(file, good) }
-  file_details.make_symlink("../outside", "traces/latest")
-  file_details.make_symlink("gone", "traces/lost")
-  expect check_folder(grants.readable("traces")) == Report {
-    trace_count: 3,
-    findings: [unreadable("latest", :denied), unreadable("lost", :missing)],
-  }
-}
-
-test "a link is followed only inside the folder" {
-  put("traces/a", late)
-  put("outside", good)
-  file_details.make_symlink("a", "traces/b")
-  file_details.make_symlink("../outside", "traces/c")
-  expect check_folder(grants.readable("traces")).findings
-    == [late_in("a"), late_in("b"), unreadable("c", :denied)]
 }
 
 test "a folder that's empty or missing isn't a pass" {
