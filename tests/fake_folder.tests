@@ -22,6 +22,18 @@ pub fn lock(folder: Str, how: Lock) {
   }
 }
 
+// A disk on which listing the subfolder "bad" fails, though it can be looked up.
+pub data DamagedDisk { reason: system.FsError }
+
+pub DamagedDisk is Fs {
+  fn list_with_stat(self, at: system.At) -> Fs.list_with_stat {
+    if at is :path(path) and path.display().ends_with("bad") { return :failed(@reason) }
+    Fs.list_with_stat(at)
+  }
+
+  forward begin, read, write, list, stat_path, prefetch, mkdir, mkdir_above, rename, remove
+}
+
 pub fn check(limit: Size? = none) -> Report {
   check_folder(grants.fake_folder().readable, max_violations: limit)
 }
