@@ -1,7 +1,7 @@
 // The report as a whole. The files in tests/ each take one subject.
 import system { FakeDisk }
 import tasks
-import ./tests/fake_folder { check, messages, put }
+import ./tests/fake_folder { check, messages, messages_for, put }
 import ./tests/samples { good, late, late_in, unreadable }
 
 with Fs, Disk, FileInfo, FileControl = FakeDisk.new()
@@ -27,6 +27,11 @@ test "thousands of findings all reach the report, and don't crowd out a later fi
 test "blank lines and comments aren't events, however the comments end" {
   put("run", each("\u{feff}", " \r\n\n", "# run 7\u{2028}0 fire a\u{85}1 fire a\u{c}"))
   expect messages(check()) == ["run: trace has no events"]
+}
+
+test "a number may have leading zeros, and a name's case counts" {
+  expect messages_for("007 timeout A completions=00 ticks=05 / 12 fire a / 12 fire A")
+    == ["run:2: timeout a fired on tick 12, but hadn't been armed"]
 }
 
 // Files that can't be read

@@ -2,7 +2,7 @@
 import ringreplay { BadLine, Finding, Flaw, Problem }
 import system { FakeDisk }
 import /model { Step }
-import ./fake_folder { check, messages, put }
+import ./fake_folder { check, messages, messages_for, put }
 import ./samples { fired_twice, five_ticks, late, late_in, malformed_at, second_firing }
 
 with Fs, Disk, FileInfo, FileControl = FakeDisk.new()
@@ -13,6 +13,11 @@ test "a rejected trace has its violations and then its rejection, and doesn't hi
   bad_line = BadLine { line: 3, flaw: :ticks_go_backwards(6, 4) }
   expect check().findings
     == [late_in("a"), Finding { file: "a", problem: :rejected(bad_line) }, late_in("b")]
+}
+
+test "a sign, a comment after an event, or a byte order mark below the first line is malformed" {
+  line = each("+5 tick", "5 tick # note", "\u{feff}5 tick")
+  expect messages_for("0 tick / {line}") == [malformed_at(2)]
 }
 
 test "a double firing above a bad line is reported, whatever the flaw" {
@@ -91,6 +96,16 @@ test "whichever stretch of a trace is zeroed, it's rejected at the line where th
       expect messages(check()) == [malformed_at(line)]
     }
   }
+}
+
+test "a name that a crash cut short leaves no bad line, and is taken as it stands" {
+  run = "0 timeout t1 completions=0 ticks=5 / 0 timeout t12 completions=0 ticks=6"
+    + " / 5 fire t1 / 6 fire t1"
+
+  expect messages_for(run, each(none, 0)) == [
+    "run:2: timeout t12 never fired, but was due on tick 6",
+    "run:4: timeout t1 fired on tick 6, but had already fired at line 3",
+  ]
 }
 
 // Against the model

@@ -2,9 +2,9 @@
 import file_details
 import grants
 import io
-import ringreplay { check_folder }
+import ringreplay { Report, check_folder }
 import system { FakeDisk }
-import ./changing_disk { Change, Plan, Point, check_while, check_with, make_all }
+import ./changing_disk { Change, Plan, Point, check_while, check_with, make_all, plan_at }
 import ./fake_folder { check, messages, put }
 import ./samples { fired_twice, good, late, late_in, malformed_at, second_firing, unreadable }
 
@@ -67,6 +67,32 @@ test "a link has changed if it's moved, or if it led to no bytes and now does" {
 
   make_all([:link("run", to)])
   expect messages(check_while(changes)) == [run_changed]
+}
+
+test "a change to a link's file is reported under the file's own name" {
+  put("big", good)
+  put("run", fired_twice)
+  file_details.make_symlink("run", "latest")
+  report = check_while([:write("run", "0 tick")])
+  expect report.trace_count == 3 and messages(report) == [run_changed]
+}
+
+test "a write to a trace that has been read, a new trace and a new mode aren't changes" {
+  for file in ["a", "big", "run"] { put(file, "0 tick") }
+  put(".keep", "")
+  changes = ["a", ".keep", "new"].map(file => Change.write(file, fired_twice))
+    + [Change.make_read_only("run")]
+
+  read_of_big = Point.before_read(2)
+  expect check_with(plan_at(read_of_big, changes)) == Report { trace_count: 3, findings: [] }
+}
+
+test "a trace that grows past max_trace_bytes is just too large" {
+  for file in ["big", "run"] { put(file, "0 tick") }
+  report = check_with(plan_at(:before_read(1), [:append("run", "\n1 tick")]), max_trace_bytes: 10)
+  expect report.trace_count == 2
+  expect messages(report)
+    == ["run: it's too large for max_trace_bytes, or for the handle's own limit"]
 }
 
 test "a trace that's replaced by a link to a folder during the check is still a finding" {

@@ -1,7 +1,7 @@
 // A disk on which someone else changes the folder, at chosen points of a check.
 import file_details
 import grants
-import ringreplay { Report, check_folder }
+import ringreplay { Report, check_folder, default_max_trace_bytes }
 import system { FakeDisk }
 import tasks
 
@@ -14,6 +14,7 @@ pub type Change =
   | move(Text, Text)
   | remove(Text)
   | link(Text, to: Text)
+  | make_read_only(Text)
 
 pub fn make_all(changes: [Change]) {
   for change in changes {
@@ -29,6 +30,7 @@ fn Change.make(self) {
     :move(from, to) => disk.rename(from, to)
     :remove(file) => disk.remove(file)
     :link(name, to) => file_details.make_symlink(system.any_path(to), system.any_path(name))
+    :make_read_only(file) => file_details.chmod(system.any_path(file), 0o444)
   }
 }
 
@@ -44,6 +46,8 @@ fn write_later(file: Str, text: Str) {
 pub type Point = before_listing(Int) | during_listing(Int) | before_read(Int) | after_read(Int)
 
 pub type Plan = Map<Point, List<Change>>
+
+pub fn plan_at(point: Point, changes: List<Change>) -> Plan { Map.of_pairs([(point, changes)]) }
 
 type ChangingDisk { plan: Plan, listings: Int = 0, reads: Int = 0 }
 
@@ -76,11 +80,18 @@ ChangingDisk is Fs {
   forward begin, write, list, stat_path, prefetch, mkdir, mkdir_above, rename, remove
 }
 
-pub fn check_with(plan: Plan, folder: Path = ".", limit: Size? = none) -> Report {
-  with Fs = ChangingDisk { plan } { check_folder(grants.readable(folder), max_violations: limit) }
+pub fn check_with(
+  plan: Plan,
+  folder: Path = ".",
+  limit: Size? = none,
+  max_trace_bytes: Size = default_max_trace_bytes,
+) -> Report {
+  with Fs = ChangingDisk { plan } {
+    check_folder(grants.readable(folder), max_trace_bytes, limit)
+  }
 }
 
 // The changes come after the listings, while the first trace is being read.
 pub fn check_while(changes: List<Change>, folder: Path = ".", limit: Size? = none) -> Report {
-  check_with(Map.of_pairs([(Point.before_read(1), changes)]), folder, limit)
+  check_with(plan_at(:before_read(1), changes), folder, limit)
 }

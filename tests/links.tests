@@ -5,8 +5,8 @@ import io
 import ringreplay { Finding, NoTraces, Report, check_folder }
 import system { FakeDisk }
 import ./changing_disk { make_all }
-import ./fake_folder { check, messages, put }
-import ./samples { fired_twice, good, late, late_in, unreadable }
+import ./fake_folder { check, lock, messages, put }
+import ./samples { fired_twice, good, late, late_in, second_firing, unreadable }
 
 with Fs, Disk, FileInfo, FileControl = FakeDisk.new()
 
@@ -27,6 +27,33 @@ test "a link to a folder outside, or to nothing, is an unreadable trace" {
     trace_count: 3,
     findings: [unreadable("latest", :denied), unreadable("lost", :missing)],
   }
+}
+
+test "a link that leaves the folder and comes back, or leads to itself, is an unreadable trace" {
+  put("traces/run-7/t", "0 tick")
+  file_details.make_symlink("../traces/run-7", "traces/back")
+  file_details.make_symlink("loop", "traces/loop")
+  report = check_folder(grants.readable("traces"))
+  expect report.trace_count == 3
+  expect messages(report)
+    == ["back: access is denied", "loop: the path or the operation is invalid"]
+}
+
+test "a link to a locked subfolder is an unreadable trace" {
+  put("good", "0 tick")
+  put("run-7/t", fired_twice)
+  file_details.make_symlink("run-7", "latest")
+  lock("run-7", :shut)
+  expect check().trace_count == 2
+  expect messages(check()) == ["latest: access is denied", "run-7: access is denied"]
+}
+
+test "a trace and a link to it are each replayed" {
+  put("run", fired_twice)
+  file_details.make_symlink("run", "latest")
+  expect check().trace_count == 2
+  expect messages(check())
+    == ["latest:3: timeout a fired on tick 6, but had already fired at line 2", second_firing]
 }
 
 // Links to folders inside

@@ -4,7 +4,7 @@ import grants
 import io
 import ringreplay { NoTraces, Report, check_folder }
 import system { FakeDisk }
-import ./changing_disk { Change, Point, check_with }
+import ./changing_disk { check_with, plan_at }
 import ./fake_folder { DamagedDisk, Lock, check, lock, messages, put }
 import ./samples { good, late, late_in, unreadable }
 
@@ -183,7 +183,7 @@ test "whatever the disk does, a trace is judged rightly, or it or a folder above
 // Renames during a listing
 
 fn check_while_renaming(from: Str, to: Str, listing: Int) -> Report {
-  check_with(Map.of_pairs([(Point.during_listing(listing), [Change.move(from, to)])]))
+  check_with(plan_at(:during_listing(listing), [:move(from, to)]))
 }
 
 test "a trace or a subfolder that's renamed while it's being listed isn't passed over" {

@@ -44,6 +44,15 @@ test "a double firing isn't hidden by a new arming of its name" {
   expect messages_for("{fired_twice}7 timeout a completions=0 ticks=5") == [second_firing]
 }
 
+test "a firing that's recorded below its name's next arming belongs to the new timeout" {
+  run = "{five_ticks} / 5 timeout a completions=0 ticks=5 / 5 fire a / 10 fire a"
+  waiting = "run:1: timeout a was still waiting when its name was armed again at line 2"
+  early = "run:3: timeout a fired on tick 5, but wasn't due until tick 10"
+  again = "run:4: timeout a fired on tick 10, but had already fired at line 3"
+  expect messages_for(run) == [waiting, early, again]
+  expect messages_for(run, 0) == [waiting, again, "run: 1 violation not listed"]
+}
+
 // Updating a timeout
 
 test "an update restarts both the count and the clock" {
