@@ -24,7 +24,6 @@ pub fn parse(contents: [u8]) -> Parsed {
   claim if result.bad_line is some(BadLine { line, flaw }) {
     1 <= line <= lines.size
       and is_bad(lines, line - 1)
-      and (flaw is :ticks_go_backwards(_, _)) == goes_backwards(lines, line - 1)
       and describes(flaw, event_on(lines, line - 1), events_above(lines, line - 1))
   }
 
@@ -34,9 +33,10 @@ pub fn parse(contents: [u8]) -> Parsed {
   // A zero byte gets the trace rejected, wherever it is.
   claim if contents.has(0) { result.bad_line is not none }
 
-  proof zero_is_on_a_line(contents.strip_prefix(byte_order_mark) else contents)
+  body = contents.strip_prefix(byte_order_mark) else contents
+  proof zero_is_on_a_line(body)
   var trace = Recording {}
-  for index, content in (contents.strip_prefix(byte_order_mark) else contents).lines() {
+  for index, content in body.lines() {
     invariant trace.events == events_above(lines, index)
 
     trace.add_line(index + 1, content) catch bad_line { return Parsed { trace, bad_line } }
@@ -63,9 +63,7 @@ fn Recording.add(edit self, take next: Event) fails BadLine {
   claim fails == is_behind(old next, old @events)
   claim @events == if succeeds { old @events + [old next] } else { old @events }
   claim if fails BadLine { line, flaw } {
-    line == old next.line
-      and (flaw is :ticks_go_backwards(_, _)) == is_behind(old next, old @events)
-      and describes(flaw, old next, old @events)
+    line == old next.line and describes(flaw, old next, old @events)
   }
 
   if @events.last() is some(last) and next.tick < last.tick {
@@ -87,7 +85,7 @@ pub spec fn is_valid(events: [Event]) -> Bool {
 }
 
 spec fn event_on(lines: [[u8]], index: Int) -> Event? {
-  if not 0 <= index < min(lines.size, 1 << 56) or lines[index].has(0) { return none }
+  if not 0 <= index < lines.size or lines[index].has(0) { return none }
   text = lines[index].utf8() else return none
   if event.is_ignored(text) { none } else { event.parse_event(index + 1, text) }
 }
@@ -102,11 +100,8 @@ spec fn is_behind(next: Event, events: [Event]) -> Bool {
   any earlier in events { next.tick < earlier.tick }
 }
 
-spec fn goes_backwards(lines: [[u8]], index: Int) -> Bool {
-  event_on(lines, index) is some(next) and is_behind(next, events_above(lines, index))
-}
-
-// Whether all that the flaw says is true of a line, given its event and the events above it.
+// Whether all that the flaw says is true of a line, given its event and the events above it. A line
+// can only be malformed if it has no event, and only go backwards if it has one.
 spec fn describes(flaw: Flaw, on_line: Event?, events: [Event]) -> Bool {
   next = on_line else return flaw is :malformed
   match flaw {

@@ -294,7 +294,10 @@ spec fn Deadline.matches(self, events: [Event]) -> Bool {
 }
 
 proof fn due_is_right(deadline: Deadline, events: [Event]) {
-  require deadline.matches(events), events.size <= 1 << 48
+  require deadline.matches(events)
+
+  // A proof's lists have no size limit, but `Deadline.due` is ordinary code, whose lists do.
+  require events.size <= Size.max_items()
 
   claim deadline.due(rules.completion_ticks(events)) == rules.due_tick(events, deadline.set_at)
 }
