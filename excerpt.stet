@@ -1,9 +1,54 @@
-// Chooses which of a trace's violations are listed, if the caller limits them.
+// The caller's limit on violations: which of a trace's are listed, and how many are only counted.
 import bitset { BitSet }
 import ./event { Event }
 import ./recording
 import ./replay { Violation }
+import ./ringreplay { Problem }
 import ./rules
+
+// Returns the violations that are listed, and then the count of any that are left out.
+pub fn as_problems(
+  events: [Event],
+  take violations: List<Violation>,
+  max_violations: Size?,
+) -> List<Problem> {
+  proved require recording.is_valid(events)
+  proved require every j in 0..violations.size {
+    every i in 0..j { violations[i].line < violations[j].line }
+  }
+
+  proved require every found in violations {
+    any at in 0..events.size { rules.reports(found, events, at) }
+  }
+
+  claim result == problems_for(events, old violations, max_violations)
+
+  // The harm: a limit loses no violation without counting it, and alters or reorders none.
+  claim result.is_empty() == (old violations).is_empty()
+  claim result.sum(problem => violations_in(problem)) == (old violations).size
+  claim every problem in result {
+    problem is :not_listed(1..) or problem is :violation(found) and (old violations).has(found)
+  }
+
+  claim is_in_line_order(result)
+
+  limit = max_violations else violations.size
+  if violations.size <= limit { return violations.map(violation => :violation(violation)) }
+
+  // The violations are moved and not copied, which pays for choosing among them.
+  is_listed = choose(events, violations, limit)
+  var problems = List<Problem>()
+  problems.reserve(is_listed.count(flag => flag) + 1)
+  for at, found in take violations {
+    invariant problems == listed_among(events, old violations, limit, at)
+
+    if is_listed[at] { problems.push(:violation(found)) }
+  }
+
+  left_out = is_listed.size - problems.size
+  if left_out > 0 { problems.push(:not_listed(left_out)) }
+  problems
+}
 
 // Says of each violation whether it's listed. The first `limit` are, and so is any later one that's
 // the first to show something which is always reported: that a timeout fired twice, that one never
@@ -81,6 +126,52 @@ fn passed_deadlines(events: [Event]) -> BitSet {
 }
 
 // The claims above are written in these terms.
+
+pub spec fn problems_for(
+  events: [Event],
+  violations: [Violation],
+  max_violations: Size?,
+) -> [Problem] {
+  limit = max_violations else return violations.map(violation => Problem.violation(violation))
+  listed = listed_among(events, violations, limit, violations.size)
+  left_out = violations.size - listed.size
+  listed + if left_out > 0 { [Problem.not_listed(left_out)] } else { [] }
+}
+
+// Those that are listed, of the first `end` violations.
+spec fn listed_among(events: [Event], violations: [Violation], limit: Int, end: Int) -> [Problem] {
+  require end <= violations.size
+
+  claim result.size <= max(end, 0)
+  claim if end <= limit {
+    result == violations[..max(end, 0)].map(violation => Problem.violation(violation))
+  }
+
+  if end <= 0 { return [] }
+  at = end - 1
+  is_listed = at < limit or is_owed(events, violations, at)
+  listed_among(events, violations, limit, at)
+    + if is_listed { [Problem.violation(violations[at])] } else { [] }
+}
+
+// How many violations it stands for.
+spec fn violations_in(problem: Problem) -> Int {
+  match problem {
+    :violation(_) => 1
+    :not_listed(count) => count
+    :rejected(_) | :unreadable(_) | :no_events | :changed => 0
+  }
+}
+
+// The violations come first, in the order of their lines.
+spec fn is_in_line_order(problems: [Problem]) -> Bool {
+  every j in 0..problems.size {
+    every i in 0..j {
+      problems[i] is :violation(above)
+        and if problems[j] is :violation(below) { above.line < below.line }
+    }
+  }
+}
 
 // Whether that violation is listed whatever the limit.
 pub spec fn is_owed(events: [Event], violations: [Violation], at: Int) -> Bool {
