@@ -1,6 +1,7 @@
 // Finds the traces in a folder and below it, and the subfolders that can't be listed.
 import grants
 import io
+import ./handle { about_top_folder, fail_if_interrupted }
 
 // `stat` is how the trace looked to one listing, and `has_changed` says that the other disagreed.
 // A link's `stat` says nothing of its file, which is watched under its own name if it's a trace.
@@ -280,15 +281,6 @@ pub fn is_as_listed(folder: grants.Readable, trace: Trace, contents: [u8]) -> Bo
   folder.stat(trace.path) == trace.stat
 }
 
-// A handle that allows only certain names denies any other, even one that no file can have. One on
-// a whole folder calls that name invalid. Neither asks the disk, so a locked folder can't mislead.
-pub fn is_whole_folder(folder: grants.Readable) -> Bool {
-  // No listing, argument or list of paths has this, so no handle allows it by accident.
-  impossible_name = "\0".repeat(5_000)
-  _ = folder.stat(impossible_name) catch e { return e.reason is not :denied }
-  true
-}
-
 fn can_enter(folder: grants.Readable, path: Str) -> Bool {
   _ = folder.stat(join(path, "a name that ringreplay made up")) catch _ { return false }
   true
@@ -298,25 +290,6 @@ fn is_gone(folder: grants.Readable, path: Str) -> Bool {
   claim result == grants.Readable.stat(_, path) returned none
 
   (folder.stat(path) is none) catch _ { false }
-}
-
-// A cancel or a deadline says nothing about one file or subfolder, and would fail the rest too.
-pub fn fail_if_interrupted(folder: grants.Readable, error: io.Error) fails io.Error {
-  claim fails
-    == (error.reason is :canceled or error.reason is :busy and grants.Readable.list_names failed _)
-
-  if error.reason is :canceled { fail error }
-
-  // If the caller's deadline passed during a call, that looks like a busy disk, but the next wait
-  // fails. `tasks.is_canceled` would tell too, but every caller would have to grant `tasks`.
-  if error.reason is :busy {
-    _ = folder.list_names(".") catch e { fail about_top_folder(e) }
-  }
-}
-
-// A handle calls its own folder ".", which a reader would take for their working folder.
-fn about_top_folder(error: io.Error) -> io.Error {
-  io.Error { ..error, path: "the folder of traces" }
 }
 
 // The claims above are written in these terms.

@@ -11,6 +11,7 @@ must only panic explicitly
 import grants
 import io
 import ./excerpt
+import ./handle
 import ./listing { Listing, Trace, is_as_listed, list_files }
 import ./recording { Parsed }
 import ./replay
@@ -73,7 +74,7 @@ pub fn check_folder(
   ]
 
   // Nothing is listed unless the handle is on a whole folder.
-  claim (fails NotWholeFolder) != listing.is_whole_folder returned true
+  claim (fails NotWholeFolder) != handle.is_whole_folder returned true
   claim list_files.calls.size == if fails NotWholeFolder(_) { 0 } else { 1 }
 
   // Every file that's listed is checked once, in order, and all of its problems are reported.
@@ -118,7 +119,7 @@ pub fn check_folder(
       and every trace in listed.traces { is_as_listed(_, trace) returned true }
   }
 
-  if not listing.is_whole_folder(folder) { fail NotWholeFolder {} }
+  if not handle.is_whole_folder(folder) { fail NotWholeFolder {} }
   Listing { traces, unlisted } = list_files(folder)
   if traces.is_empty() and unlisted.is_empty() { fail NoTraces {} }
 
@@ -182,7 +183,7 @@ fn check_file(
           and result == problems + [Problem.changed]
         or any is_as_listed(_, looked_up) failed e {
           looked_up == trace
-            and if interrupts(e) {
+            and if handle.interrupts(e) {
               fails
             } else {
               succeeds
@@ -196,18 +197,18 @@ fn check_file(
 
   // A file that can't be read is a problem, and only stops the check if the others would fail too.
   claim every grants.Readable.read failed e {
-    if interrupts(e) { fails } else { succeeds and result == [:unreadable(e)] }
+    if handle.interrupts(e) { fails } else { succeeds and result == [:unreadable(e)] }
   }
 
   contents = folder.read(trace.path, max_trace_bytes) catch e {
-    listing.fail_if_interrupted(folder, e)
+    handle.fail_if_interrupted(folder, e)
     return [:unreadable(e)]
   }
 
   // This comes before the replay, so that a change after the read isn't held against the trace.
   is_unchanged = is_as_listed(folder, trace, contents) catch e {
     // The trace may or may not have changed, so it isn't said to have, but it can't pass.
-    listing.fail_if_interrupted(folder, e)
+    handle.fail_if_interrupted(folder, e)
     found = check_contents(contents, max_violations)
     return if found.is_empty() { [:unreadable(e)] } else { found }
   }
@@ -264,10 +265,6 @@ fn check_contents(contents: [u8], max_violations: Size?) -> List<Problem> {
 }
 
 // The claims above are written in these terms.
-
-spec fn interrupts(error: io.Error) -> Bool {
-  error.reason is :canceled or error.reason is :busy and grants.Readable.list_names failed _
-}
 
 spec fn findings_in(file: Text, problems: [Problem]) -> [Finding] {
   problems.map(problem => Finding { file, problem })
