@@ -12,9 +12,10 @@ import grants
 import io
 import ./excerpt
 import ./handle
-import ./listing { Listing, Trace, is_as_listed, list_files }
+import ./listing { Listing, list_files }
 import ./recording { Parsed }
 import ./replay
+import ./trace_file { TraceFile, is_as_listed }
 
 pub type Violation = replay.Violation
 pub type Fault = replay.Fault
@@ -78,26 +79,26 @@ pub fn check_folder(
   claim list_files.calls.size == if fails NotWholeFolder(_) { 0 } else { 1 }
 
   // Every file that's listed is checked once, in order, and all of its problems are reported.
-  claim before check_file(_, trace, _, limit) {
+  claim before check_file(_, file, _, limit) {
     last list_files returned listed
-      and listed.traces.get(check_file.calls.size) == trace
+      and listed.entries.get(check_file.calls.size) == file
       and limit == max_violations
   }
 
   claim if succeeds {
     last list_files returned listed
-      and check_file.calls.size == result.trace_count == listed.traces.size
+      and check_file.calls.size == result.trace_count == listed.entries.size
       and (result.trace_count > 0 or not result.findings.is_empty())
       and is_sorted_by_file(
         result.findings,
-        findings_so_far(listed.traces) + findings_for_unlisted(listed.unlisted.entry_list()),
+        findings_so_far(listed.entries) + findings_for_failures(listed.failures.entry_list()),
       )
   }
 
   // No failure is swallowed, and none is made up.
   claim (fails io.Error) == (list_files failed _ or check_file failed _)
   claim if fails NoTraces(_) {
-    last list_files returned listed and listed.traces.is_empty() and listed.unlisted.is_empty()
+    last list_files returned listed and listed.entries.is_empty() and listed.failures.is_empty()
   }
 
   // The harm: nothing that's wrong with a trace that was read is missing from the report.
@@ -106,7 +107,7 @@ pub fn check_folder(
   // And a report is only clean if each subfolder was listed, and each trace was read and clean.
   claim if succeeds and result.findings.is_empty() {
     last list_files returned listed
-      and listed.unlisted.is_empty()
+      and listed.failures.is_empty()
       and grants.Readable.read never failed
       and every grants.Readable.read returned contents {
         if check_contents(contents, max_violations) returns problems { problems.is_empty() }
@@ -116,73 +117,73 @@ pub fn check_folder(
   // What was read was what had been listed, too.
   claim if succeeds and result.findings.is_empty() {
     last list_files returned listed
-      and every trace in listed.traces { is_as_listed(_, trace) returned true }
+      and every file in listed.entries { is_as_listed(_, file) returned true }
   }
 
   if not handle.is_whole_folder(folder) { fail NotWholeFolder {} }
-  Listing { traces, unlisted } = list_files(folder)
-  if traces.is_empty() and unlisted.is_empty() { fail NoTraces {} }
+  Listing { entries: files, failures } = list_files(folder)
+  if files.is_empty() and failures.is_empty() { fail NoTraces {} }
 
   var findings = List<Finding>()
-  for at, trace in traces {
+  for at, file in files {
     invariant check_file.calls.size == at and check_file never failed
-    invariant findings == findings_so_far(traces)
+    invariant findings == findings_so_far(files)
     invariant has_all_that_was_read(findings, max_violations)
     invariant if findings.is_empty() { grants.Readable.read never failed }
     invariant if findings.is_empty() {
-      every checked in traces[..at] { is_as_listed(_, checked) returned true }
+      every checked in files[..at] { is_as_listed(_, checked) returned true }
     }
 
-    problems = check_file(folder, trace, max_trace_bytes, max_violations)
+    problems = check_file(folder, file, max_trace_bytes, max_violations)
     spec earlier = findings
     for done, problem in problems {
-      invariant findings == earlier + findings_in(trace.path, problems[..done])
+      invariant findings == earlier + findings_in(file.path, problems[..done])
 
-      findings.push(Finding { file: trace.path, problem })
+      findings.push(Finding { file: file.path, problem })
     }
 
-    prove has_all(findings, trace.path, problems)
-    proof adding_loses_nothing(earlier, findings_in(trace.path, problems))
-    prove every grants.Readable.read(_, file) returned contents {
+    prove has_all(findings, file.path, problems)
+    proof adding_loses_nothing(earlier, findings_in(file.path, problems))
+    prove every grants.Readable.read(_, path) returned contents {
       if check_contents(contents, max_violations) returns found {
-        has_all(earlier, file, found) or file == trace.path and problems.starts_with(found)
+        has_all(earlier, path, found) or path == file.path and problems.starts_with(found)
       }
     }
   }
 
-  spec of_traces = findings
-  for done, entry in unlisted.entry_list() {
-    invariant findings == of_traces + findings_for_unlisted(unlisted.entry_list()[..done])
+  spec of_files = findings
+  for done, entry in failures.entry_list() {
+    invariant findings == of_files + findings_for_failures(failures.entry_list()[..done])
 
     findings.push(Finding { file: entry.key, problem: :unreadable(entry.value) })
   }
 
   findings.sort_by(finding => finding.file[..])
-  Report { trace_count: traces.size, findings }
+  Report { trace_count: files.size, findings }
 }
 
 fn check_file(
   folder: grants.Readable,
-  trace: Trace,
+  file: TraceFile,
   max_trace_bytes: Size,
   max_violations: Size?,
 ) -> List<Problem> fails io.Error {
   // The whole file is read once, and its problems are those of its contents, and then any change.
   claim grants.Readable.read.calls.size == 1
   claim before grants.Readable.read(_, name, max_bytes) {
-    name == trace.path and max_bytes == max_trace_bytes
+    name == file.path and max_bytes == max_trace_bytes
   }
 
   claim before is_as_listed(_, _, contents) { grants.Readable.read returned contents }
   claim after grants.Readable.read(_, name) returned contents {
     problems = check_contents(contents, max_violations)
-    name == trace.path
-      and (is_as_listed(_, trace) returned true and succeeds and result == problems
-        or is_as_listed(_, trace) returned false
+    name == file.path
+      and (is_as_listed(_, file) returned true and succeeds and result == problems
+        or is_as_listed(_, file) returned false
           and succeeds
           and result == problems + [Problem.changed]
         or any is_as_listed(_, looked_up) failed e {
-          looked_up == trace
+          looked_up == file
             and if handle.interrupts(e) {
               fails
             } else {
@@ -193,20 +194,20 @@ fn check_file(
   }
 
   // The harm: a trace isn't said to have changed unless it looked different.
-  claim if succeeds and result.has(:changed) { is_as_listed(_, trace) returned false }
+  claim if succeeds and result.has(:changed) { is_as_listed(_, file) returned false }
 
   // A file that can't be read is a problem, and only stops the check if the others would fail too.
   claim every grants.Readable.read failed e {
     if handle.interrupts(e) { fails } else { succeeds and result == [:unreadable(e)] }
   }
 
-  contents = folder.read(trace.path, max_trace_bytes) catch e {
+  contents = folder.read(file.path, max_trace_bytes) catch e {
     handle.fail_if_interrupted(folder, e)
     return [:unreadable(e)]
   }
 
   // This comes before the replay, so that a change after the read isn't held against the trace.
-  is_unchanged = is_as_listed(folder, trace, contents) catch e {
+  is_unchanged = is_as_listed(folder, file, contents) catch e {
     // The trace may or may not have changed, so it isn't said to have, but it can't pass.
     handle.fail_if_interrupted(folder, e)
     found = check_contents(contents, max_violations)
@@ -270,7 +271,7 @@ spec fn findings_in(file: Text, problems: [Problem]) -> [Finding] {
   problems.map(problem => Finding { file, problem })
 }
 
-spec fn findings_for_unlisted(entries: [MapEntry<Text, io.Error>]) -> [Finding] {
+spec fn findings_for_failures(entries: [MapEntry<Text, io.Error>]) -> [Finding] {
   entries.map(entry => Finding { file: entry.key, problem: :unreadable(entry.value) })
 }
 
@@ -281,20 +282,20 @@ spec fn is_sorted_by_file(sorted: [Finding], found: [Finding]) -> Bool {
 }
 
 // What the calls of `check_file` have returned, each under the name of its file.
-spec fn findings_so_far(traces: [Trace]) -> [Finding] {
-  gathered(traces, check_file.calls.map(call => call.result else []))
+spec fn findings_so_far(files: [TraceFile]) -> [Finding] {
+  gathered(files, check_file.calls.map(call => call.result else []))
 }
 
-spec fn gathered(traces: [Trace], results: [List<Problem>]) -> [Finding] {
+spec fn gathered(files: [TraceFile], results: [List<Problem>]) -> [Finding] {
   problems = results.last() else return []
-  trace = traces.get(results.size - 1) else return []
-  gathered(traces, results[..results.size - 1]) + findings_in(trace.path, problems)
+  file = files.get(results.size - 1) else return []
+  gathered(files, results[..results.size - 1]) + findings_in(file.path, problems)
 }
 
 spec fn has_all_that_was_read(findings: [Finding], max_violations: Size?) -> Bool {
-  every grants.Readable.read(_, file) returned contents {
+  every grants.Readable.read(_, path) returned contents {
     if check_contents(contents, max_violations) returns problems {
-      has_all(findings, file, problems)
+      has_all(findings, path, problems)
     }
   }
 }

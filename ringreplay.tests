@@ -67,10 +67,10 @@ test "whatever the disk does, a bad trace never passes" {
 test "a cancel fails the call, and isn't blamed on a trace" {
   put("a", late)
   folder = grants.readable(".")
-  trace = list_files(folder).traces[0]
+  file = list_files(folder).entries[0]
   _ = tasks.within(1s, () => {
     _ = tasks.sleep(2s)
-    expect check_file(folder, trace, late.size, none) fails io.Error { reason: :canceled, .. }
+    expect check_file(folder, file, late.size, none) fails io.Error { reason: :canceled, .. }
     expect check_folder(folder) fails io.Error { reason: :canceled, .. }
   })
 }
