@@ -15,7 +15,7 @@ import ./handle
 import ./listing { Listing, list_files }
 import ./recording { Parsed }
 import ./replay
-import ./trace_file { TraceFile, is_as_listed }
+import ./trace_file { Comparison, TraceFile, compare_with_listing }
 
 pub type Violation = replay.Violation
 pub type Fault = replay.Fault
@@ -117,7 +117,7 @@ pub fn check_folder(
   // What was read was what had been listed, too.
   claim if succeeds and result.findings.is_empty() {
     last list_files returned listed
-      and every file in listed.entries { is_as_listed(_, file) returned true }
+      and every file in listed.entries { compare_with_listing(_, file) returned :unchanged }
   }
 
   if not handle.is_whole_folder(folder) { fail NotWholeFolder {} }
@@ -131,7 +131,7 @@ pub fn check_folder(
     invariant has_all_that_was_read(findings, max_violations)
     invariant if findings.is_empty() { grants.Readable.read never failed }
     invariant if findings.is_empty() {
-      every checked in files[..at] { is_as_listed(_, checked) returned true }
+      every checked in files[..at] { compare_with_listing(_, checked) returned :unchanged }
     }
 
     problems = check_file(folder, file, max_trace_bytes, max_violations)
@@ -168,33 +168,27 @@ fn check_file(
   max_trace_bytes: Size,
   max_violations: Size?,
 ) -> List<Problem> fails io.Error {
-  // The whole file is read once, and its problems are those of its contents, and then any change.
+  // The whole file is read once, and what was read is compared with the listing once.
   claim grants.Readable.read.calls.size == 1
   claim before grants.Readable.read(_, name, max_bytes) {
     name == file.path and max_bytes == max_trace_bytes
   }
 
-  claim before is_as_listed(_, _, contents) { grants.Readable.read returned contents }
-  claim after grants.Readable.read(_, name) returned contents {
-    problems = check_contents(contents, max_violations)
-    name == file.path
-      and (is_as_listed(_, file) returned true and succeeds and result == problems
-        or is_as_listed(_, file) returned false
-          and succeeds
-          and result == problems + [Problem.changed]
-        or any is_as_listed(_, looked_up) failed e {
-          looked_up == file
-            and if handle.interrupts(e) {
-              fails
-            } else {
-              succeeds
-                and result == if problems.is_empty() { [Problem.unreadable(e)] } else { problems }
-            }
-        })
+  claim compare_with_listing.calls.size == if grants.Readable.read returned _ { 1 } else { 0 }
+  claim before compare_with_listing(_, compared, contents) {
+    compared == file and grants.Readable.read returned contents
   }
 
-  // The harm: a trace isn't said to have changed unless it looked different.
-  claim if succeeds and result.has(:changed) { is_as_listed(_, file) returned false }
+  // Its problems are those of its contents, and then what the comparison adds.
+  claim if compare_with_listing failed _ { fails }
+  claim every compare_with_listing(_, _, contents) returned comparison {
+    problems = check_contents(contents, max_violations)
+    succeeds and result == problems + added_by(comparison, problems)
+  }
+
+  // The harm: a trace only passes if it looked the same, and is only called changed if it didn't.
+  claim if succeeds and result.is_empty() { compare_with_listing(_, file) returned :unchanged }
+  claim if succeeds and result.has(:changed) { compare_with_listing(_, file) returned :changed }
 
   // A file that can't be read is a problem, and only stops the check if the others would fail too.
   claim every grants.Readable.read failed e {
@@ -207,15 +201,14 @@ fn check_file(
   }
 
   // This comes before the replay, so that a change after the read isn't held against the trace.
-  is_unchanged = is_as_listed(folder, file, contents) catch e {
-    // The trace may or may not have changed, so it isn't said to have, but it can't pass.
-    handle.fail_if_interrupted(folder, e)
-    found = check_contents(contents, max_violations)
-    return if found.is_empty() { [:unreadable(e)] } else { found }
+  comparison = compare_with_listing(folder, file, contents)
+  var problems = check_contents(contents, max_violations)
+  match comparison {
+    :unchanged => {}
+    :changed => problems.push(:changed)
+    :unknown(e) => if problems.is_empty() { problems.push(:unreadable(e)) }
   }
 
-  var problems = check_contents(contents, max_violations)
-  if not is_unchanged { problems.push(:changed) }
   problems
 }
 
@@ -266,6 +259,12 @@ fn check_contents(contents: [u8], max_violations: Size?) -> List<Problem> {
 }
 
 // The claims above are written in these terms.
+
+// A trace that may have changed isn't said to have, but it can't pass either.
+spec fn added_by(comparison: Comparison, problems: [Problem]) -> [Problem] {
+  if comparison is :changed { return [Problem.changed] }
+  if comparison is :unknown(e) and problems.is_empty() { [Problem.unreadable(e)] } else { [] }
+}
 
 spec fn findings_in(file: Text, problems: [Problem]) -> [Finding] {
   problems.map(problem => Finding { file, problem })

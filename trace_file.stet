@@ -1,6 +1,7 @@
 // What's known of a trace's file, and whether it changed between being listed and being read.
 import grants
 import io
+import ./handle
 
 // How a file looked to one listing. A link's `stat` says nothing of its target, which is watched
 // under its own name if it's a trace. A missing or empty target may not be, so that's noted.
@@ -36,20 +37,35 @@ pub fn merge(sightings: [Sighting]) -> List<TraceFile> {
   files
 }
 
-// Whether a file that has just been read is still the one that was listed, with the same size and
-// time.
-pub fn is_as_listed(folder: grants.Readable, file: TraceFile, contents: [u8]) -> Bool
+// A file that can't be looked up may or may not have changed.
+pub type Comparison = unchanged | changed | unknown(io.Error)
+
+// Says whether a file that has just been read is still the one that was listed, with the same size
+// and time. Fails if the task is canceled or out of time.
+pub fn compare_with_listing(folder: grants.Readable, file: TraceFile, contents: [u8]) -> Comparison
     fails io.Error {
-  claim fails == grants.Readable.stat failed _
-  claim if succeeds {
-    result
-      == (not file.has_changed
-        and (contents.is_empty() or not file.was_empty_link)
-        and grants.Readable.stat(_, file.path) returned some(file.stat))
+  spec already_differs = file.has_changed or file.was_empty_link and not contents.is_empty()
+
+  claim if already_differs { succeeds and result is :changed }
+
+  // Otherwise it's looked up once, and that decides.
+  claim grants.Readable.stat.calls.size == if already_differs { 0 } else { 1 }
+  claim before grants.Readable.stat(_, name) { name == file.path }
+  claim every grants.Readable.stat returned stat {
+    succeeds and result == if stat == file.stat { :unchanged } else { :changed }
   }
 
-  if file.has_changed or file.was_empty_link and not contents.is_empty() { return false }
-  folder.stat(file.path) == file.stat
+  claim every grants.Readable.stat failed e {
+    if handle.interrupts(e) { fails } else { succeeds and result == :unknown(e) }
+  }
+
+  if file.has_changed or file.was_empty_link and not contents.is_empty() { return :changed }
+  stat = folder.stat(file.path) catch e {
+    handle.fail_if_interrupted(folder, e)
+    return :unknown(e)
+  }
+
+  if stat == file.stat { :unchanged } else { :changed }
 }
 
 // The claims above, and those in listing.stet, are written in these terms.
