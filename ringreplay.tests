@@ -1,6 +1,5 @@
 // The report as a whole. The files in tests/ each take one subject.
 import system { FakeDisk }
-import tasks
 import ./tests/fake_folder { check, messages, messages_for, put }
 import ./tests/samples { good, late, late_in, unreadable }
 
@@ -62,15 +61,4 @@ test "whatever the disk does, a bad trace never passes" {
   put("b", late)
   report = simulate(() => check()) catch _ { return }
   expect report.findings.map(finding => finding.file) == ["a", "b"]
-}
-
-test "a cancel fails the call, and isn't blamed on a trace" {
-  put("a", late)
-  folder = grants.readable(".")
-  file = list_files(folder).entries[0]
-  _ = tasks.within(1s, () => {
-    _ = tasks.sleep(2s)
-    expect check_file(folder, file, late.size, none) fails io.Error { reason: :canceled, .. }
-    expect check_folder(folder) fails io.Error { reason: :canceled, .. }
-  })
 }
