@@ -159,7 +159,7 @@ The proofs run from each folder's entries and each file's bytes to the report th
 
 **The replay** (replay.stet, against the definitions in rules.stet). It finds exactly the faults in the table above, each once, in the order of their lines, and with the right line, tick, name and due tick. Above a bad line, it leaves out just the two that are named there.
 
-**Laws of the replay** (proved.stet). These are stated without rules.stet, as a check on it. Each arming counts as a timeout, and has exactly one deadline, however it's updated. If you give `max_violations`, what they call reported may only be counted (below).
+**Laws of the replay** (laws.stet). These are stated without rules.stet, as a check on it. Each arming counts as a timeout, and has exactly one deadline, however it's updated. If you give `max_violations`, what they call reported may only be counted (below).
 
 In a trace that isn't rejected:
 - If there's no violation, every arming fired exactly once, on its due tick, or was canceled in time and never fired, or is the last of its name and isn't yet due when the trace ends.
@@ -176,7 +176,7 @@ In the lines above a bad one:
 - A timeout is always reported if it fires twice, or if it was due before the last good tick, never fired and wasn't canceled in time.
 - One that's reported would still be, however the run went on from the last good tick. An event that's recorded out of order isn't covered: in `6 tick` / `5 fire a`, the firing is the bad line, so `a` may be said never to have fired.
 
-**The limit on violations** (excerpt.stet, ringreplay.stet and proved.stet). A trace lists exactly its first `max_violations` violations and the three kinds that are always listed, and then any count, and then any rejection.
+**The limit on violations** (excerpt.stet, ringreplay.stet and laws.stet). A trace lists exactly its first `max_violations` violations and the three kinds that are always listed, and then any count, and then any rejection.
 - A trace has no findings with a limit exactly when it has none without one.
 - The violations that are listed and the count, which is never 0, add up to those that it has with no limit.
 - Each one that's listed is one of those, unchanged, and they're in the order of their lines.
