@@ -14,7 +14,6 @@ import ./laws/terms {
 }
 import ./recording { Recording }
 import ./replay { Violation, find_violations, find_violations_if_cut_short }
-import ./rules
 
 // A timeout that fires twice is always reported, whatever else happened to it.
 pub proof fn second_firing_is_reported(trace: Recording, armed: Int, first: Int, second: Int) {
@@ -151,7 +150,7 @@ pub proof fn punctual_timeout_is_not_reported(trace: Recording, armed: Int, set:
   lemmas.firing_is_judged(events, armed, set, fired)
   lemmas.due_ticks_agree(events, set, fired)
   lemmas.cancels_agree(events, armed, set)
-  prove rules.first_firing(events, armed, events.size) == fired
+  lemmas.only_firing_is_first(events, armed, fired)
 }
 
 // Nor is one that still has its name and isn't yet due when the trace ends.
@@ -164,8 +163,7 @@ pub proof fn pending_timeout_is_not_reported(trace: Recording, armed: Int, set: 
   claim every found in find_violations(trace) { not blames(found, events, armed) }
 
   lemmas.deadlines_agree(events, armed, set, events.size)
-  prove rules.due_tick(events, set) > events[events.size - 1].tick
-  prove rules.rearming(events, armed, events.size) is none
+  lemmas.is_not_yet_due(events, armed, set)
 }
 
 // In a trace with no violations, a timeout fired just once, on its due tick, or was canceled in
@@ -183,18 +181,8 @@ pub proof fn clean_trace_has_only_good_timeouts(trace: Recording, armed: Int, se
       and is_last_of_its_name(events, armed)
       and not has_expired(events, set, events.size - 1)
 
-  if rules.first_firing(events, armed, events.size) is some(fired) {
-    lemmas.firing_is_judged(events, armed, set, fired)
-    lemmas.due_ticks_agree(events, set, fired)
-    prove every at in 0..events.size {
-      if fires(events, armed, at) { at == fired }
-    }
-  } else if not is_canceled_in_time(events, armed, set) {
-    lemmas.never_ends(events, armed, set)
-    if has_expired(events, set, events.size - 1) {
-      lemmas.due_by_expiry(events, set, events.size - 1)
-    }
-  }
+  lemmas.clean_firing_is_punctual(trace, armed, set)
+  lemmas.clean_wait_is_pending(trace, armed, set)
 }
 
 // An update that comes once the deadline has passed excuses neither a late firing nor a missing
@@ -217,15 +205,7 @@ pub proof fn late_update_excuses_nothing(trace: Recording, armed: Int, set: Int,
 
   // Every later update is too late as well, so the deadline that was missed is the last one.
   prove has_deadline(events, armed, set)
-  prove every fired in 0..events.size {
-    if fires(events, armed, fired) and not is_on_due_tick(events, set, fired) {
-      rules.fault_at(events, fired) is not none
-    }
-  } by {
-    lemmas.firing_is_judged(events, armed, set, fired)
-    lemmas.due_ticks_agree(events, set, fired)
-  }
-
+  lemmas.firing_off_its_tick_is_a_fault(events, armed, set)
   if never_fires(events, armed) and not is_canceled_in_time(events, armed, set) {
     lost_timeout_is_reported(trace, armed, set)
   }
@@ -241,13 +221,7 @@ pub proof fn every_timeout_has_one_deadline(trace: Recording, armed: Int) {
     every other in 0..events.size { has_deadline(events, armed, other) == (other == set) }
   }
 
-  spec set = rules.deadline_set_at(events, armed, events.size)
-  lemmas.rules_deadline_is_in_force(events, armed, events.size)
-  prove every other in 0..events.size {
-    if has_deadline(events, armed, other) { other == set }
-  } by {
-    lemmas.deadlines_agree(events, armed, other, events.size)
-  }
+  lemmas.only_the_rules_deadline_holds(events, armed)
 }
 
 // In the laws below, `trace` has the events above a bad line.
@@ -323,24 +297,7 @@ pub proof fn cut_blames_no_innocent_timeout(trace: Recording, whole: Recording, 
     }
   }
 
-  at = range_list(0, events.size).find_where(at => rules.reports(found, events, at)) else return
-  wrong = lemmas.stays_wrong_at(events, whole.events, at)
-  if events[at].action is :fire(_) {
-    lemmas.bad_firing_stays_wrong(events, whole.events, at)
-  } else {
-    lemmas.lost_timeout_stays_wrong(events, whole.events, at)
-  }
-
-  prove rules.fault_at(whole.events, wrong) is not none
-  other = find_violations(whole).first_where(other => rules.reports(other, whole.events, wrong))
-    else return
-  prove other.timeout == found.timeout
-  prove every armed in 0..events.size {
-    if blames(found, events, armed) { blames(other, whole.events, armed) }
-  } by {
-    prove belongs(events, armed, at)
-    prove belongs(whole.events, armed, wrong)
-  }
+  lemmas.blame_survives_more_events(trace, whole, found)
 }
 
 // In the laws below, `violations` are those of a whole trace or of the events above a bad line, and

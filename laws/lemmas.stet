@@ -1,12 +1,13 @@
 // The proofs behind laws.stet, which tie its terms to those of rules.stet. Nothing here needs to be
 // read to know what the laws say.
 import ../event { Event }
-import ../recording
-import ../replay { Violation }
+import ../recording { Recording }
+import ../replay { Violation, find_violations, find_violations_if_cut_short }
 import ../rules
 import ./terms {
-  belongs, blames, cancels, event_before, fires, has_deadline, has_expired, is_canceled_in_time,
-  is_in_force, is_last_of_its_name, is_on_due_tick, never_fires, took_effect, updates,
+  belongs, blames, cancels, event_before, fires, fires_only_at, has_deadline, has_expired,
+  is_canceled_in_time, is_in_force, is_last_of_its_name, is_on_due_tick, never_fires, took_effect,
+  updates,
 }
 
 // No other proof needs this one. It checks that both sides give each event to the same timeout.
@@ -28,7 +29,7 @@ proof fn expiries_agree(events: [Event], set: Int, at: Int) {
   claim rules.is_before_deadline(events, set, at) == not has_expired(events, set, at)
 }
 
-pub proof fn rules_deadline_is_in_force(events: [Event], armed: Int, end: Int) {
+proof fn rules_deadline_is_in_force(events: [Event], armed: Int, end: Int) {
   require recording.is_valid(events), 0 <= armed < end <= events.size
   require events[armed].action is :arm(_)
 
@@ -72,6 +73,21 @@ pub proof fn deadlines_agree(events: [Event], armed: Int, set: Int, end: Int) {
   }
 
   if other < set { nothing_later_took_effect(events, armed, other, end, set) }
+}
+
+pub proof fn only_the_rules_deadline_holds(events: [Event], armed: Int) {
+  spec set = rules.deadline_set_at(events, armed, events.size)
+
+  require recording.is_valid(events), 0 <= armed < events.size, events[armed].action is :arm(_)
+
+  claim armed <= set < events.size and has_deadline(events, armed, set)
+  claim every other in 0..events.size {
+    if has_deadline(events, armed, other) { other == set }
+  } by {
+    deadlines_agree(events, armed, other, events.size)
+  }
+
+  rules_deadline_is_in_force(events, armed, events.size)
 }
 
 pub proof fn cancels_agree(events: [Event], armed: Int, set: Int) {
@@ -125,6 +141,65 @@ pub proof fn firing_is_judged(events: [Event], armed: Int, set: Int, fired: Int)
     or rules.due_tick(events, set) == events[fired].tick
 
   deadlines_agree(events, armed, set, fired)
+}
+
+pub proof fn only_firing_is_first(events: [Event], armed: Int, fired: Int) {
+  require fires_only_at(events, armed, fired)
+
+  claim rules.first_firing(events, armed, events.size) == fired
+}
+
+pub proof fn firing_off_its_tick_is_a_fault(events: [Event], armed: Int, set: Int) {
+  require recording.is_valid(events), has_deadline(events, armed, set)
+
+  claim every fired in 0..events.size {
+    if fires(events, armed, fired) and not is_on_due_tick(events, set, fired) {
+      rules.fault_at(events, fired) is not none
+    }
+  } by {
+    firing_is_judged(events, armed, set, fired)
+    due_ticks_agree(events, set, fired)
+  }
+}
+
+pub proof fn is_not_yet_due(events: [Event], armed: Int, set: Int) {
+  require recording.is_valid(events), has_deadline(events, armed, set)
+  require is_last_of_its_name(events, armed), not has_expired(events, set, events.size - 1)
+
+  claim rules.due_tick(events, set) > events[events.size - 1].tick
+  claim rules.rearming(events, armed, events.size) is none
+}
+
+pub proof fn clean_firing_is_punctual(trace: Recording, armed: Int, set: Int) {
+  spec events = trace.events
+
+  require find_violations(trace).is_empty(), has_deadline(events, armed, set)
+
+  claim never_fires(events, armed) or any fired in 0..events.size {
+    fires_only_at(events, armed, fired) and is_on_due_tick(events, set, fired)
+  }
+
+  fired = rules.first_firing(events, armed, events.size) else return
+  firing_is_judged(events, armed, set, fired)
+  due_ticks_agree(events, set, fired)
+  prove every at in 0..events.size {
+    if fires(events, armed, at) { at == fired }
+  }
+}
+
+pub proof fn clean_wait_is_pending(trace: Recording, armed: Int, set: Int) {
+  spec events = trace.events
+  spec is_waiting = never_fires(events, armed) and not is_canceled_in_time(events, armed, set)
+
+  require find_violations(trace).is_empty(), has_deadline(events, armed, set)
+
+  claim if is_waiting {
+    is_last_of_its_name(events, armed) and not has_expired(events, set, events.size - 1)
+  }
+
+  if not is_waiting { return }
+  never_ends(events, armed, set)
+  if has_expired(events, set, events.size - 1) { due_by_expiry(events, set, events.size - 1) }
 }
 
 pub proof fn each_firing_needs_an_arming(events: [Event], name: Str, end: Int) {
@@ -211,7 +286,7 @@ proof fn rules_ignore_later_events(events: [Event], whole: [Event], armed: Int, 
 }
 
 // In the whole trace, a lost timeout is reported at its first firing, and all else where it was.
-pub spec fn stays_wrong_at(events: [Event], whole: [Event], at: Int) -> Int {
+spec fn stays_wrong_at(events: [Event], whole: [Event], at: Int) -> Int {
   require 0 <= at < events.size
 
   :arm(request) | :update(request) = events[at].action else return at
@@ -219,7 +294,7 @@ pub spec fn stays_wrong_at(events: [Event], whole: [Event], at: Int) -> Int {
   rules.first_firing(whole, armed, whole.size) else at
 }
 
-pub proof fn lost_timeout_stays_wrong(events: [Event], whole: [Event], set: Int) {
+proof fn lost_timeout_stays_wrong(events: [Event], whole: [Event], set: Int) {
   require recording.is_valid(whole), 0 <= set < events.size <= whole.size
   require whole[..events.size] == events, events[set].action is not :fire(_)
   require rules.fault_at(events, set) is some(fault)
@@ -269,7 +344,7 @@ proof fn deadline_stays(events: [Event], armed: Int, start: Int, end: Int) {
   if start < end { deadline_stays(events, armed, start, end - 1) }
 }
 
-pub proof fn bad_firing_stays_wrong(events: [Event], whole: [Event], fired: Int) {
+proof fn bad_firing_stays_wrong(events: [Event], whole: [Event], fired: Int) {
   require recording.is_valid(whole), 0 <= fired < events.size <= whole.size
   require whole[..events.size] == events, events[fired].action is :fire(_)
   require rules.fault_at(events, fired) is some(fault)
@@ -281,6 +356,38 @@ pub proof fn bad_firing_stays_wrong(events: [Event], whole: [Event], fired: Int)
   armed = rules.latest_arming(events, name, fired) else return
   rules_ignore_later_events(events, whole, armed, fired)
   due_after_more_events(events, whole, rules.deadline_set_at(events, armed, fired))
+}
+
+pub proof fn blame_survives_more_events(trace: Recording, whole: Recording, found: Violation) {
+  spec events = trace.events
+
+  require events.size <= whole.events.size, whole.events[..events.size] == events
+  require find_violations_if_cut_short(trace).has(found)
+
+  claim any other in find_violations(whole) {
+    other.timeout == found.timeout and every armed in 0..events.size {
+      if blames(found, events, armed) { blames(other, whole.events, armed) }
+    }
+  }
+
+  at = range_list(0, events.size).find_where(at => rules.reports(found, events, at)) else return
+  wrong = stays_wrong_at(events, whole.events, at)
+  if events[at].action is :fire(_) {
+    bad_firing_stays_wrong(events, whole.events, at)
+  } else {
+    lost_timeout_stays_wrong(events, whole.events, at)
+  }
+
+  prove rules.fault_at(whole.events, wrong) is not none
+  other = find_violations(whole).first_where(other => rules.reports(other, whole.events, wrong))
+    else return
+  prove other.timeout == found.timeout
+  prove every armed in 0..events.size {
+    if blames(found, events, armed) { blames(other, whole.events, armed) }
+  } by {
+    prove belongs(events, armed, at)
+    prove belongs(whole.events, armed, wrong)
+  }
 }
 
 // Two repeated firings that name the same first firing belong to the same arming.
