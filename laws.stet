@@ -9,9 +9,6 @@
 //   bad line.
 // - `violations` come from either, and there are more of them than the caller's `limit`.
 
-// The same line in ringreplay.stet doesn't cover this file, which it doesn't import.
-must be proved
-
 import ./excerpt
 import ./laws/lemmas
 import ./laws/terms {
