@@ -60,7 +60,7 @@ pub fn list_files(folder: grants.Readable) -> Listing<TraceFile> fails io.Error 
   // A walk silently leaves out what's renamed under it, but one rename can't hide a file from two.
   var seen = walk_files(folder)
   again = walk_files(folder)
-  seen.entries.extend(again.entries)
+  seen.entries.append(take again.entries)
   seen.entries.sort_by(sighting => sighting.path[..])
   add_failures(edit seen.failures, again.failures)
 
@@ -114,7 +114,7 @@ fn walk_files(folder: grants.Readable) -> Listing<Sighting> fails io.Error {
       continue
     }
 
-    walk.entries.extend(follow_each(folder, path, listed.entries))
+    walk.entries.append(follow_each(folder, path, listed.entries))
     add_failures(edit walk.failures, listed.failures)
     waiting.extend(subfolders_among(path, listed.entries))
   }
@@ -227,13 +227,16 @@ fn follow(folder: grants.Readable, parent: Str, entry: io.Entry) -> Sighting? {
           or grants.Readable.read_bytes_at failed io.Error { reason: :missing, .. })
   }
 
-  // Listing the link would tell a folder too, but would take as long as that folder is large.
   path = join(parent, entry.name)
-  is_empty_link = entry.stat.kind is :link
-    and (folder.read_bytes_at(path, 0, 1).is_empty() catch e {
-      if e.reason is :is_folder { return none }
-      e.reason is :missing
-    })
+  if entry.stat.kind is not :link {
+    return Sighting { path, stat: entry.stat, is_empty_link: false }
+  }
+
+  // Listing the link would tell a folder too, but would take as long as that folder is large.
+  is_empty_link = folder.read_bytes_at(path, 0, 1).is_empty() catch e {
+    if e.reason is :is_folder { return none }
+    e.reason is :missing
+  }
 
   Sighting { path, stat: entry.stat, is_empty_link }
 }
